@@ -1,0 +1,21 @@
+# Notes
+
+## Open questions about the spec
+- **Should two identical lists both be called redundant?** The spec says that a list is redundant
+  exactly when it has no key of its own, so both are, though dropping both would lose keys. The
+  package follows the spec: any *one* redundant list is safe to drop, and README.md warns about more.
+- **Which item stands for a key that several items share?** The spec doesn't say. It's the first one,
+  reading the lists in order, even if that came from a list that the question doesn't mention.
+
+## Rules that must always hold
+1. Everyone is in exactly one region, and it names exactly the lists that they're on.
+2. There's one region for each combination of lists that occurs, and no others.
+3. The regions that involve a list add up to the number of different keys on it.
+4. Being on a list twice counts the same as being on it once.
+5. A list is called redundant exactly when it has nobody of its own, so dropping it loses nobody.
+6. An overlap, a containment or a search gives the answer that checking the lists by hand would, with
+   nobody left out and nobody given twice.
+
+## Other rules
+- A query that names a list that doesn't exist is refused whole, even if that part of it couldn't
+  change the answer, and even if the lists are empty.
