@@ -1,0 +1,87 @@
+// Splits the items of many lists into regions, by exactly which lists contain them.
+//
+// A list is known by its position among those that were given to `split`. Keys and regions come in
+// the order in which they first appear, reading the lists from the first to the last.
+
+pub module
+
+// The keys that are in all of `lists`, and in no other list.
+pub type Region<K: Key + Owned> {
+  pub readonly lists: List<Size>,  // These are in ascending order.
+  pub readonly keys: List<K>,
+}
+
+// The first item that had some key, and the position of that key's region.
+type Member<T: Owned> { item: T, region: Size }
+
+// Which keys are in which lists. It holds its own copies, and never changes once it's made.
+pub type Venn<K: Key + Owned, T: Owned> {
+  pub readonly list_count: Size,
+  pub readonly regions: List<Region<K>>,
+  members: Map<K, Member<T>>,
+}
+
+// Groups the items' keys by the lists that they're in. It calls `key_of` once for each item, and
+// passes on its failure.
+pub fn split<K: Key + Copy + Owned, T: Copy + Owned, E>(
+  lists: [List<T>],
+  key_of: fn(T) -> K fails E,
+) -> Venn<K, T> fails E {
+  var sightings = Map<K, Sighting<T>>()
+  for list, items in lists {
+    for item in items { note_sighting(edit sightings, key_of(item), item, list) }
+  }
+
+  group(sightings, lists.size)
+}
+
+// The first item that had some key, and the lists that the key has been seen in so far.
+type Sighting<T: Owned> { item: T, lists: List<Size> }
+
+fn note_sighting<K: Key + Copy + Owned, T: Copy + Owned>(
+  edit sightings: Map<K, Sighting<T>>,
+  take key: K,
+  item: T,
+  list: Size,
+) {
+  if edit sightings.get(key) is some(sighting) {
+    // The lists are read in order, so a repeat finds its own list at the end.
+    if sighting.lists.last() != list { sighting.lists.push(list) }
+  } else {
+    sightings.put(key, Sighting { item, lists: [list] })
+  }
+}
+
+fn group<K: Key + Copy + Owned, T: Copy + Owned>(
+  take sightings: Map<K, Sighting<T>>,
+  list_count: Size,
+) -> Venn<K, T> {
+  var regions = List<Region<K>>(), members = Map<K, Member<T>>()
+  var positions = Map<List<Size>, Size>()
+  for (key, sighting) in take sightings.into_list() {
+    region = positions.get_or_insert(sighting.lists, regions.size)
+    if region == regions.size { regions.push(Region { lists: sighting.lists, keys: [] }) }
+    regions[region].keys.push(key)
+    members.put(key, Member { item: sighting.item, region })
+  }
+
+  Venn { list_count, regions, members }
+}
+
+// Returns how many different keys there are in all the lists together.
+pub fn Venn.key_count(self) -> Size { @members.size }
+
+// Returns the lists that have this key, in ascending order. There are none for an unknown key.
+pub fn Venn.lists_of(self, key: read K) -> [Size] {
+  from self
+
+  member = @members.get(key) else return []
+  @regions[member.region].lists
+}
+
+// Returns the first item that had this key.
+pub fn Venn.item(self, key: read K) -> read T? {
+  from self
+
+  (try @members.get(key)).item
+}

@@ -1,0 +1,63 @@
+data Person { email: Text, name: Text }
+
+// Splits lists that are written as words, each of which is its own key.
+fn of_words(lists: [Str]) -> Venn<Text, Text> {
+  split(lists.map(list => list.words().map(word => Text(word))), word => word)
+}
+
+test "keys are grouped by exactly the lists that have them" {
+  venn = of_words(["ann bob cy dee", "cy bob eve", "eve"])
+  expect venn.list_count == 3 and venn.key_count() == 5
+  expect venn.regions == [
+    Region { lists: [0], keys: ["ann", "dee"] },
+    Region { lists: [0, 1], keys: ["bob", "cy"] },
+    Region { lists: [1, 2], keys: ["eve"] },
+  ]
+
+  expect venn.lists_of("eve") == [1, 2]
+  expect venn.lists_of("zed").is_empty()
+}
+
+test "a repeat within a list isn't another membership" {
+  expect of_words(["ann ann bob ann", "bob bob"]).regions == of_words(["ann bob", "bob"]).regions
+}
+
+test "there are no regions without keys" {
+  expect of_words([]).regions.is_empty()
+  expect of_words(["", ""]).regions.is_empty()
+  expect of_words(["", "ann", ""]).regions == [Region { lists: [1], keys: ["ann"] }]
+}
+
+test "the first item with a key stands for it" {
+  first = Person { email: "Ann@example.org", name: "Ann" }
+  second = Person { email: "ann@example.org", name: "Ann Lee" }
+  venn = split([[], [first, second], [second]], person => person.email.lower_ascii())
+  expect venn.item("ann@example.org") == first
+  expect venn.item("Ann@example.org") is none
+  expect venn.lists_of("ann@example.org") == [1, 2]
+}
+
+data NotANumber { word: Text }
+
+test "the key function's failure is passed on" {
+  lists: List<List<Text>> = [["1"], ["2", "two", "three"]]
+  expect split(lists, word => word.to_int() else fail NotANumber { word }) fails NotANumber {
+    word: "two",
+  }
+}
+
+test "the key function is called once for each item, in order" {
+  var asked = List<Int>()
+  _ = split([[1, 1, 2], [2, 3]], number => {
+    asked.push(number)
+    number
+  })
+
+  expect asked == [1, 1, 2, 2, 3]
+}
+
+test "lists past the 64th are told apart" {
+  venn = split(List.filled_by(200, list => List.filled_by(2, at => list + at)), number => number)
+  expect venn.regions.size == 201
+  expect venn.lists_of(64) == [63, 64] and venn.lists_of(128) == [127, 128]
+}
