@@ -19,7 +19,11 @@ pub type Venn<K: Key + Owned, T: Owned> {
   pub readonly list_count: Size,
   pub readonly regions: List<Region<K>>,
   members: Map<K, Member<T>>,
+  involving: List<List<Size>>,  // For each list, the positions of the regions that involve it.
 }
+
+// Two lists, with `first` before `second`, and how many keys are in both.
+pub data Overlap { first: Size, second: Size, count: Int }
 
 // Groups the items' keys by the lists that they're in. It calls `key_of` once for each item, and
 // passes on its failure.
@@ -65,7 +69,21 @@ fn group<K: Key + Copy + Owned, T: Copy + Owned>(
     members.put(key, Member { item: sighting.item, region })
   }
 
-  Venn { list_count, regions, members }
+  Venn { list_count, members, involving: index_by_list(regions, list_count), regions }
+}
+
+fn index_by_list<K: Key + Owned>(regions: [Region<K>], list_count: Size) -> List<List<Size>> {
+  var involving = List.filled(list_count, List<Size>())
+  for at, region in regions {
+    for list in region.lists { involving[list].push(at) }
+  }
+
+  involving
+}
+
+// Returns whether this region's keys are in the list.
+pub fn Region.involves(self, list: Size) -> Bool {
+  @lists.get(@lists.partition_point(other => other < list)) == list
 }
 
 // Returns how many different keys there are in all the lists together.
@@ -84,4 +102,50 @@ pub fn Venn.item(self, key: read K) -> read T? {
   from self
 
   (try @members.get(key)).item
+}
+
+// Returns how many different keys the list has.
+pub fn Venn.distinct_count(self, list: Size) -> Int {
+  require list < @list_count
+
+  @involving[list].sum(at => @regions[at].keys.size)
+}
+
+// Returns how many keys are in both lists.
+pub fn Venn.overlap(self, first: Size, second: Size) -> Int {
+  require first < @list_count, second < @list_count
+
+  @involving[first].sum(at => if @regions[at].involves(second) {
+    @regions[at].keys.size
+  } else {
+    0
+  })
+}
+
+// Returns the list's overlap with each list in turn, including itself.
+pub fn Venn.overlaps_with(self, list: Size) -> List<Int> {
+  require list < @list_count
+
+  var counts = List.filled(@list_count, 0)
+  for at in @involving[list] {
+    region = @regions[at]
+    for other in region.lists { counts[other] += region.keys.size }
+  }
+
+  counts
+}
+
+// Returns each pair of lists that share a key, in ascending order.
+pub fn Venn.overlaps(self) -> List<Overlap> {
+  var overlaps = List<Overlap>()
+  for first in 0..@list_count {
+    counts = @overlaps_with(first)
+    for second in first + 1..@list_count {
+      if counts[second] > 0 {
+        overlaps.push(Overlap { first, second, count: counts[second] })
+      }
+    }
+  }
+
+  overlaps
 }

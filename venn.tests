@@ -61,3 +61,12 @@ test "lists past the 64th are told apart" {
   expect venn.regions.size == 201
   expect venn.lists_of(64) == [63, 64] and venn.lists_of(128) == [127, 128]
 }
+
+test "overlaps count keys, and not items" {
+  venn = of_words(["ann ann bob cy", "bob bob cy dee", "dee", ""])
+  expect venn.distinct_count(0) == 3 and venn.distinct_count(3) == 0
+  expect venn.overlap(0, 1) == 2 and venn.overlap(1, 0) == 2 and venn.overlap(0, 2) == 0
+  expect venn.overlaps_with(1) == [2, 3, 1, 0]
+  expect venn.overlaps()
+    == [Overlap { first: 0, second: 1, count: 2 }, Overlap { first: 1, second: 2, count: 1 }]
+}
