@@ -25,6 +25,9 @@ pub type Venn<K: Key + Owned, T: Owned> {
 // Two lists, with `first` before `second`, and how many keys are in both.
 pub data Overlap { first: Size, second: Size, count: Int }
 
+// Two different lists, where every key of `inner` is also in `outer`.
+pub data Containment { inner: Size, outer: Size }
+
 // Groups the items' keys by the lists that they're in. It calls `key_of` once for each item, and
 // passes on its failure.
 pub fn split<K: Key + Copy + Owned, T: Copy + Owned, E>(
@@ -148,4 +151,45 @@ pub fn Venn.overlaps(self) -> List<Overlap> {
   }
 
   overlaps
+}
+
+// Returns whether every key of `inner` is also in `outer`. An empty list is within every list.
+pub fn Venn.is_within(self, inner: Size, outer: Size) -> Bool {
+  require inner < @list_count, outer < @list_count
+
+  @involving[inner].all(at => @regions[at].involves(outer))
+}
+
+// Returns each case of a list that's within another, in ascending order. Two lists with the same
+// keys are each within the other.
+pub fn Venn.containments(self) -> List<Containment> {
+  var containments = List<Containment>()
+  for inner in 0..@list_count {
+    counts = @overlaps_with(inner)
+    for outer, count in counts {
+      if outer != inner and count == counts[inner] {
+        containments.push(Containment { inner, outer })
+      }
+    }
+  }
+
+  containments
+}
+
+// Returns whether the list has no key of its own, so that dropping it alone would lose no key.
+pub fn Venn.is_redundant(self, list: Size) -> Bool {
+  require list < @list_count
+
+  @involving[list].all(at => @regions[at].lists.size > 1)
+}
+
+// Returns the redundant lists, in ascending order. Any one of them can be dropped, but dropping
+// several may lose keys, since they may be all that covers each other.
+pub fn Venn.redundant_lists(self) -> List<Size> {
+  var lists = List<Size>()
+  for list in 0..@list_count {
+    if @is_redundant(list) { lists.push(list) }
+  }
+
+  lists
 }

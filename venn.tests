@@ -70,3 +70,33 @@ test "overlaps count keys, and not items" {
   expect venn.overlaps()
     == [Overlap { first: 0, second: 1, count: 2 }, Overlap { first: 1, second: 2, count: 1 }]
 }
+
+test "a list is within another that has all of its keys" {
+  venn = of_words(["ann bob", "bob bob bob", "bob cy"])
+  expect venn.is_within(1, 0) and not venn.is_within(0, 1) and venn.is_within(0, 0)
+  expect venn.containments()
+    == [Containment { inner: 1, outer: 0 }, Containment { inner: 1, outer: 2 }]
+}
+
+test "a list can be redundant without being within any one other" {
+  venn = of_words(["ann bob", "bob cy", "cy dee"])
+  expect venn.redundant_lists() == [1] and venn.containments().is_empty()
+}
+
+test "a list isn't made redundant by its own repeats" {
+  expect not of_words(["ann ann"]).is_redundant(0)
+}
+
+test "lists with the same keys are within each other, and are both redundant" {
+  venn = of_words(["ann bob", "bob ann ann"])
+  expect venn.redundant_lists() == [0, 1]
+  expect venn.containments()
+    == [Containment { inner: 0, outer: 1 }, Containment { inner: 1, outer: 0 }]
+}
+
+test "an empty list is redundant, and is within every other" {
+  venn = of_words(["ann", "", "bob"])
+  expect venn.redundant_lists() == [1] and of_words([""]).is_redundant(0)
+  expect venn.containments()
+    == [Containment { inner: 1, outer: 0 }, Containment { inner: 1, outer: 2 }]
+}

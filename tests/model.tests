@@ -1,5 +1,5 @@
 // Compares the package with a slow model that searches the lists themselves, and has no regions.
-import venn { Overlap, Venn }
+import venn { Containment, Overlap, Venn }
 
 // There are few ids, so that generated lists often share them. The tag tells apart items that have
 // the same id.
@@ -81,4 +81,30 @@ test "overlaps are the keys that two lists share" (lists: List<List<Item>>) {
   }
 
   expect diagram.overlaps() == expected
+}
+
+test "a list is within those that have all of its keys" (lists: List<List<Item>>) {
+  diagram = split(lists)
+  var expected = List<Containment>()
+  for inner, list in lists {
+    for outer, other in lists {
+      is_within = list.all(item => has_id(other, item.id))
+      expect diagram.is_within(inner, outer) == is_within
+      if inner != outer and is_within { expected.push(Containment { inner, outer }) }
+    }
+  }
+
+  expect diagram.containments() == expected
+}
+
+test "a list is redundant exactly when dropping it loses no key" (lists: List<List<Item>>) {
+  expected = positions(lists).filter(at => {
+    var others = copy lists
+    _ = others.remove(at)
+    firsts(others).size == firsts(lists).size
+  })
+
+  diagram = split(lists)
+  expect diagram.redundant_lists() == expected
+  for at in 0..lists.size { expect diagram.is_redundant(at) == expected.has(at) }
 }
