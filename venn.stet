@@ -28,6 +28,19 @@ pub data Overlap { first: Size, second: Size, count: Int }
 // Two different lists, where every key of `inner` is also in `outer`.
 pub data Containment { inner: Size, outer: Size }
 
+// A condition on the lists that a key is in. `all_of` is "and", `any_of` is "or" and `negated` is
+// "not". An empty `all_of` matches every key, and an empty `any_of` matches none.
+pub type Query = in_list(Size) | all_of(List<Query>) | any_of(List<Query>) | negated(Query)
+
+// A query named a list that wasn't among those that were split.
+pub data NoSuchList { list: Size, list_count: Size }
+
+NoSuchList is Shown {
+  fn text(self) -> Text {
+    "the query names list {@list}, but lists count from 0 and the number of them is {@list_count}"
+  }
+}
+
 // Groups the items' keys by the lists that they're in. It calls `key_of` once for each item, and
 // passes on its failure.
 pub fn split<K: Key + Copy + Owned, T: Copy + Owned, E>(
@@ -192,4 +205,51 @@ pub fn Venn.redundant_lists(self) -> List<Size> {
   }
 
   lists
+}
+
+// Returns the keys that are in `count` lists or more.
+pub fn Venn.keys_in_at_least<K: Key + Copy + Owned, T: Owned>(self, count: Int) -> List<K> {
+  var keys = List<K>()
+  for key, member in @members {
+    if @regions[member.region].lists.size >= count { keys.push(key) }
+  }
+
+  keys
+}
+
+// Returns the first item for each key that matches the query.
+pub fn Venn.items_matching<K: Key + Owned, T: Copy + Owned>(self, query: Query) -> List<T>
+    fails NoSuchList {
+  query.check(@list_count)
+  is_chosen = @regions.map(region => region.matches(query))
+  var items = List<T>()
+  for _, member in @members {
+    if is_chosen[member.region] { items.push(member.item) }
+  }
+
+  items
+}
+
+// Returns how many keys match the query, without visiting them.
+pub fn Venn.count_matching(self, query: Query) -> Int fails NoSuchList {
+  query.check(@list_count)
+  @regions.sum(region => if region.matches(query) { region.keys.size } else { 0 })
+}
+
+// If an unknown list counted as empty, a slip in "not on the opt-out list" would match everyone.
+fn Query.check(self, list_count: Size) fails NoSuchList {
+  match self {
+    :in_list(list) => if list >= list_count { fail NoSuchList { list, list_count } }
+    :all_of(parts) | :any_of(parts) => for part in parts { part.check(list_count) }
+    :negated(part) => part.check(list_count)
+  }
+}
+
+fn Region.matches(self, query: Query) -> Bool {
+  match query {
+    :in_list(list) => @involves(list)
+    :all_of(parts) => parts.all(part => @matches(part))
+    :any_of(parts) => parts.any(part => @matches(part))
+    :negated(part) => not @matches(part)
+  }
 }

@@ -100,3 +100,26 @@ test "an empty list is redundant, and is within every other" {
   expect venn.containments()
     == [Containment { inner: 1, outer: 0 }, Containment { inner: 1, outer: 2 }]
 }
+
+test "keys are found by how many lists they're in" {
+  venn = of_words(["ann ann ann bob cy", "cy bob dee", "cy"])
+  expect venn.keys_in_at_least(each(-1, 0, 1)) == ["ann", "bob", "cy", "dee"]
+  expect venn.keys_in_at_least(2) == ["bob", "cy"]
+  expect venn.keys_in_at_least(3) == ["cy"]
+  expect venn.keys_in_at_least(4).is_empty()
+}
+
+test "a query combines and, or and not" {
+  venn = of_words(["ann bob cy", "dee bob", "cy eve"])
+  query: Query = :all_of([:any_of([:in_list(0), :in_list(1)]), :negated(:in_list(2))])
+  expect venn.items_matching(query) == ["ann", "bob", "dee"] and venn.count_matching(query) == 3
+  expect venn.items_matching(:negated(:in_list(0))) == ["dee", "eve"]
+  expect venn.count_matching(:all_of([])) == 5 and venn.count_matching(:any_of([])) == 0
+}
+
+test "a query that names an unknown list is refused, wherever that is" {
+  venn = of_words([each("ann", ""), ""])
+  query: Query = each(:negated(:in_list(2)), :any_of([:in_list(0), :in_list(2)]))
+  expect venn.items_matching(query) fails NoSuchList { list: 2, list_count: 2 }
+  expect venn.count_matching(query) fails NoSuchList { list: 2, list_count: 2 }
+}

@@ -1,5 +1,5 @@
 // Compares the package with a slow model that searches the lists themselves, and has no regions.
-import venn { Containment, Overlap, Venn }
+import venn { Containment, NoSuchList, Overlap, Query, Venn }
 
 // There are few ids, so that generated lists often share them. The tag tells apart items that have
 // the same id.
@@ -107,4 +107,67 @@ test "a list is redundant exactly when dropping it loses no key" (lists: List<Li
   diagram = split(lists)
   expect diagram.redundant_lists() == expected
   for at in 0..lists.size { expect diagram.is_redundant(at) == expected.has(at) }
+}
+
+test "keys are counted once in each list that has them" (lists: List<List<Item>>) {
+  diagram = split(lists)
+  ids = firsts(lists).map(item => Int(item.id))
+  for count in -1..=lists.size + 1 {
+    expect diagram.keys_in_at_least(count) == ids.filter(id => lists_of(lists, id).size >= count)
+  }
+}
+
+// The model works out a query with sets of ids, where the package tests one region at a time.
+fn ids_matching(lists: [List<Item>], query: Query) -> Set<Int> {
+  everyone = Set.of(firsts(lists).map(item => Int(item.id)))
+  match query {
+    :in_list(at) => Set.of(lists[at].map(item => Int(item.id)))
+    :negated(part) => everyone.difference(ids_matching(lists, part))
+    :all_of(parts) => {
+      var ids = copy everyone
+      for part in parts { ids.retain_all(ids_matching(lists, part)) }
+      ids
+    }
+    :any_of(parts) => {
+      var ids = Set<Int>()
+      for part in parts { ids.add_all(ids_matching(lists, part)) }
+      ids
+    }
+  }
+}
+
+fn named_lists(query: Query) -> List<Size> {
+  match query {
+    :in_list(at) => [at]
+    :all_of(parts) | :any_of(parts) => parts.flat_map(part => named_lists(part))
+    :negated(part) => named_lists(part)
+  }
+}
+
+// Most generated queries name a list that doesn't exist, so this makes one that doesn't.
+fn renumbered(query: Query, list_count: Size) -> Query {
+  match query {
+    :in_list(at) => :in_list(at % list_count)
+    :all_of(parts) => :all_of(parts.map(part => renumbered(part, list_count)))
+    :any_of(parts) => :any_of(parts.map(part => renumbered(part, list_count)))
+    :negated(part) => :negated(renumbered(part, list_count))
+  }
+}
+
+fn check_query(lists: [List<Item>], query: Query) {
+  diagram = split(lists)
+  if named_lists(query).first_where(at => at >= lists.size) is some(list) {
+    expect diagram.items_matching(query) fails NoSuchList { list, list_count: lists.size }
+    expect diagram.count_matching(query) fails NoSuchList { list, list_count: lists.size }
+    return
+  }
+
+  ids = ids_matching(lists, query)
+  expect diagram.items_matching(query) == firsts(lists).filter(item => ids.has(item.id))
+  expect diagram.count_matching(query) == ids.size
+}
+
+test "a query gives what set operations on the lists give" (lists: List<List<Item>>, query: Query) {
+  check_query(lists, query)
+  if not lists.is_empty() { check_query(lists, renumbered(query, lists.size)) }
 }
