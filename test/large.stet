@@ -1,0 +1,40 @@
+// Times each call on large inputs of several shapes, and checks that the answers agree.
+import random
+import venn { Query }
+
+fn timed<R: Owned, E>(title: Str, work: fn() -> R fails E) -> R fails E {
+  start = Clock.monotonic()
+  answer = work()
+  Console.print("  {title}: {(Clock.monotonic() - start).ms()} ms")
+  answer
+}
+
+// Each list has `size` addresses, drawn with repeats from `people`.
+fn measure(list_count: Size, size: Size, people: Size) {
+  Console.print("{list_count} lists of {size}, drawn from {people} people")
+  var rng = random.new(1)
+  lists = List.filled_by(list_count, _ => {
+    List.filled_by(size, _ => "person{rng.below(people)}@example.org")
+  })
+
+  diagram = timed("split", () => venn.split(lists, email => email))
+  Console.print("  {diagram.key_count()} keys in {diagram.regions.size} regions")
+  _ = timed("overlaps", () => diagram.overlaps())
+  _ = timed("containments", () => diagram.containments())
+  _ = timed("redundant_lists", () => diagram.redundant_lists())
+  everyone = timed("keys_in_at_least", () => diagram.keys_in_at_least(1))
+  query: Query = :all_of([:any_of([:in_list(0), :in_list(1)]), :negated(:in_list(0))])
+  newcomers = timed("items_matching", () => diagram.items_matching(query))
+
+  if everyone.size != diagram.regions.sum(region => region.keys.size)
+      or newcomers.size != Set.of(lists[1]).difference(Set.of(lists[0])).size
+      or diagram.distinct_count(0) != Set.of(lists[0]).size {
+    panic("the answers disagree")
+  }
+}
+
+fn main() {
+  measure(9, 1_000_000, 3_000_000)
+  measure(300, 10_000, 30_000)  // Everyone has a region of their own, in about 85 lists.
+  measure(20_000, 50, 500_000)
+}
