@@ -10,17 +10,33 @@ pub type Region<K: Key + Owned> {
   pub readonly lists: List<Size>,  // These are in ascending order.
   pub readonly keys: List<K>,
 }
+  claim is_ascending(@lists)
 
 // The first item that had some key, and the position of that key's region.
 type Member<T: Owned> { item: T, region: Size }
 
 // Which keys are in which lists. It holds its own copies, and never changes once it's made.
-pub type Venn<K: Key + Owned, T: Owned> {
+pub type Venn<K: Key + Copy + Owned, T: Copy + Owned> {
   pub readonly list_count: Size,
   pub readonly regions: List<Region<K>>,
   members: Map<K, Member<T>>,
   involving: List<List<Size>>,  // For each list, the positions of the regions that involve it.
+  pub readonly source: ProofOnly<List<List<K>>>,  // The key of each item in each list.
 }
+  claim @source.size == @list_count
+  // A key is known exactly when some list has it, and it refers to the region for its lists.
+  claim every key: K { @members.has(key) == (lists_with(@source, key).size > 0) }
+  claim every key, member in @members {
+    member.region < @regions.size and @regions[member.region].lists == lists_with(@source, key)
+  }
+  // A region has all of the keys that are in exactly its lists, and has at least one.
+  claim every region in @regions {
+    region.keys.size > 0
+      and region.keys == @members.keys().filter(key => lists_with(@source, key) == region.lists)
+  }
+  claim @regions.all_distinct(region => region.lists)
+  claim @involving.size == @list_count
+  claim every list, positions in @involving { positions == regions_with(@regions, list) }
 
 // Two lists, with `first` before `second`, and how many keys are in both.
 pub data Overlap { first: Size, second: Size, count: Int }
@@ -47,12 +63,29 @@ pub fn split<K: Key + Copy + Owned, T: Copy + Owned, E>(
   lists: [List<T>],
   key_of: fn(T) -> K fails E,
 ) -> Venn<K, T> fails E {
+  claim if succeeds { result.source == lists.map(items => items.map(key_of)) }
+
   var sightings = Map<K, Sighting<T>>()
+  spec var source = List<List<K>>()
   for list, items in lists {
-    for item in items { note_sighting(edit sightings, key_of(item), item, list) }
+    invariant source == lists[..list].map(items => items.map(key_of))
+    invariant agrees(sightings, source)
+
+    spec var keys = List<K>()
+    for at, item in items {
+      invariant keys == items[..at].map(key_of)
+      invariant agrees(sightings, source + [keys])
+
+      key = key_of(item)
+      proof one_more_key(source, keys, key)
+      spec keys = keys + [key]
+      note_sighting(edit sightings, key, item, list)
+    }
+
+    spec source = source + [keys]
   }
 
-  group(sightings, lists.size)
+  group(sightings, lists.size, proof_only(source))
 }
 
 // The first item that had some key, and the lists that the key has been seen in so far.
@@ -64,6 +97,15 @@ fn note_sighting<K: Key + Copy + Owned, T: Copy + Owned>(
   item: T,
   list: Size,
 ) {
+  claim seen_in(sightings, old key) == with_last(seen_in(old sightings, old key), list)
+  claim every other: K {
+    other == old key or seen_in(sightings, other) == seen_in(old sightings, other)
+  }
+
+  claim every other: K {
+    sightings.has(other) == (other == old key or (old sightings).has(other))
+  }
+
   if edit sightings.get(key) is some(sighting) {
     // The lists are read in order, so a repeat finds its own list at the end.
     if sighting.lists.last() != list { sighting.lists.push(list) }
@@ -75,23 +117,80 @@ fn note_sighting<K: Key + Copy + Owned, T: Copy + Owned>(
 fn group<K: Key + Copy + Owned, T: Copy + Owned>(
   take sightings: Map<K, Sighting<T>>,
   list_count: Size,
+  source: ProofOnly<List<List<K>>>,
 ) -> Venn<K, T> {
+  proved require source.size == list_count and agrees(sightings, source)
+  claim result.source == source
+
   var regions = List<Region<K>>(), members = Map<K, Member<T>>()
   var positions = Map<List<Size>, Size>()
-  for (key, sighting) in take sightings.into_list() {
+  for at, (key, sighting) in take sightings.into_list() {
+    invariant members.keys() == (old sightings).keys()[..at]
+    invariant every lists, position in positions {
+      position < regions.size and regions[position].lists == lists
+    }
+
+    invariant every position, region in regions { positions.get(region.lists) == position }
+    invariant every known, member in members {
+      member.region < regions.size and regions[member.region].lists == lists_with(source, known)
+    }
+
+    invariant every region in regions {
+      region.keys.size > 0
+        and region.keys == members.keys().filter(known => lists_with(source, known) == region.lists)
+    }
+
+    spec before = members.keys()
+    spec added = key
+    spec old_regions = regions
+    prove sighting.lists == lists_with(source, key)
+    prove not members.has(key)
     region = positions.get_or_insert(sighting.lists, regions.size)
+    prove if region == regions.size {
+      every known in before { lists_with(source, known) != sighting.lists }
+    }
+
+    prove if region == regions.size {
+      before.filter(known => lists_with(source, known) == sighting.lists).size == 0
+    }
+
     if region == regions.size { regions.push(Region { lists: sighting.lists, keys: [] }) }
     regions[region].keys.push(key)
     members.put(key, Member { item: sighting.item, region })
+    prove members.keys() == before + [added]
+    prove every position, each in regions {
+      (position == region) == (each.lists == lists_with(source, added))
+    }
+
+    prove every position, each in regions {
+      each.keys
+        == before.filter(known => lists_with(source, known) == each.lists)
+          + if position == region { [added] } else { [] }
+    }
   }
 
-  Venn { list_count, members, involving: index_by_list(regions, list_count), regions }
+  Venn { list_count, members, involving: index_by_list(regions, list_count), regions, source }
 }
 
 fn index_by_list<K: Key + Owned>(regions: [Region<K>], list_count: Size) -> List<List<Size>> {
+  claim result.size == list_count
+  claim every list, positions in result { positions == regions_with(regions, list) }
+
   var involving = List.filled(list_count, List<Size>())
   for at, region in regions {
-    for list in region.lists { involving[list].push(at) }
+    invariant involving.size == list_count
+    invariant every list, positions in involving { positions == regions_with(regions[..at], list) }
+
+    for done, list in region.lists {
+      invariant involving.size == list_count
+      invariant every other, positions in involving {
+        positions
+          == regions_with(regions[..at], other)
+            + if region.lists[..done].has(other) { [at] } else { [] }
+      }
+
+      involving[list].push(at)
+    }
   }
 
   involving
@@ -99,6 +198,8 @@ fn index_by_list<K: Key + Owned>(regions: [Region<K>], list_count: Size) -> List
 
 // Returns whether this region's keys are in the list.
 pub fn Region.involves(self, list: Size) -> Bool {
+  claim result == @lists.has(list)
+
   @lists.get(@lists.partition_point(other => other < list)) == list
 }
 
@@ -208,7 +309,7 @@ pub fn Venn.redundant_lists(self) -> List<Size> {
 }
 
 // Returns the keys that are in `count` lists or more.
-pub fn Venn.keys_in_at_least<K: Key + Copy + Owned, T: Owned>(self, count: Int) -> List<K> {
+pub fn Venn.keys_in_at_least(self, count: Int) -> List<K> {
   var keys = List<K>()
   for key, member in @members {
     if @regions[member.region].lists.size >= count { keys.push(key) }
@@ -218,8 +319,7 @@ pub fn Venn.keys_in_at_least<K: Key + Copy + Owned, T: Owned>(self, count: Int) 
 }
 
 // Returns the first item for each key that matches the query.
-pub fn Venn.items_matching<K: Key + Owned, T: Copy + Owned>(self, query: Query) -> List<T>
-    fails NoSuchList {
+pub fn Venn.items_matching(self, query: Query) -> List<T> fails NoSuchList {
   query.check(@list_count)
   is_chosen = @regions.map(region => region.matches(query))
   var items = List<T>()
@@ -251,5 +351,53 @@ fn Region.matches(self, query: Query) -> Bool {
     :all_of(parts) => parts.all(part => @matches(part))
     :any_of(parts) => parts.any(part => @matches(part))
     :negated(part) => not @matches(part)
+  }
+}
+
+pub spec fn is_ascending(numbers: [Int]) -> Bool {
+  every j in 0..numbers.size {
+    every i in 0..j { numbers[i] < numbers[j] }
+  }
+}
+
+// The positions of the lists that have this key.
+pub spec fn lists_with<K: Exact + Equal>(source: [List<K>], key: K) -> [Int] {
+  claim is_ascending(result)
+  claim every list in result { 0 <= list < source.size and source[list].has(key) }
+  claim every list in 0..source.size { result.has(list) == source[list].has(key) }
+
+  last = source.last() else return []
+  lists_with(source[..source.size - 1], key) + if last.has(key) { [source.size - 1] } else { [] }
+}
+
+spec fn regions_with<K: Key + Owned>(regions: [Region<K>], list: Size) -> [Int] {
+  claim every at in result { 0 <= at < regions.size and regions[at].lists.has(list) }
+  claim every at in 0..regions.size { result.has(at) == regions[at].lists.has(list) }
+
+  last = regions.last() else return []
+  regions_with(regions[..regions.size - 1], list)
+    + if last.lists.has(list) { [regions.size - 1] } else { [] }
+}
+
+spec fn seen_in<K: Key, T: Owned>(sightings: Map<K, Sighting<T>>, key: K) -> [Int] {
+  if sightings.get(key) is some(sighting) { sighting.lists } else { [] }
+}
+
+spec fn agrees<K: Key, T: Owned>(sightings: Map<K, Sighting<T>>, source: [List<K>]) -> Bool {
+  every key: K {
+    seen_in(sightings, key) == lists_with(source, key)
+      and sightings.has(key) == (lists_with(source, key).size > 0)
+  }
+}
+
+spec fn with_last(lists: [Int], list: Int) -> [Int] {
+  if lists.last() == list { lists } else { lists + [list] }
+}
+
+proof fn one_more_key<K: Key>(source: [List<K>], keys: [K], key: K) {
+  claim lists_with(source + [keys + [key]], key)
+    == with_last(lists_with(source + [keys], key), source.size)
+  claim every other: K {
+    other == key or lists_with(source + [keys + [key]], other) == lists_with(source + [keys], other)
   }
 }
