@@ -5,6 +5,8 @@
 
 pub module
 
+part proofs/venn
+
 // The keys that are in all of `lists`, and in no other list.
 pub type Region<K: Key + Owned> {
   pub readonly lists: List<Size>,  // These are in ascending order.
@@ -204,11 +206,17 @@ pub fn Region.involves(self, list: Size) -> Bool {
 }
 
 // Returns how many different keys there are in all the lists together.
-pub fn Venn.key_count(self) -> Size { @members.size }
+pub fn Venn.key_count(self) -> Size {
+  claim result == @all_keys().size
+
+  @members.size
+}
 
 // Returns the lists that have this key, in ascending order. There are none for an unknown key.
 pub fn Venn.lists_of(self, key: read K) -> [Size] {
   from self
+
+  claim result == lists_with(@source, key)
 
   member = @members.get(key) else return []
   @regions[member.region].lists
@@ -225,12 +233,20 @@ pub fn Venn.item(self, key: read K) -> read T? {
 pub fn Venn.distinct_count(self, list: Size) -> Int {
   require list < @list_count
 
+  claim result == distinct(@source[list]).size
+
+  proof indexed_sum(@regions, list, region => region.keys.size)
+  proof regions_add_up(self, list)
   @involving[list].sum(at => @regions[at].keys.size)
 }
 
 // Returns how many keys are in both lists.
 pub fn Venn.overlap(self, first: Size, second: Size) -> Int {
   require first < @list_count, second < @list_count
+
+  claim result == @shared(first, second)
+
+  proof shared_by_regions(self, first, second)
 
   @involving[first].sum(at => if @regions[at].involves(second) {
     @regions[at].keys.size
@@ -243,10 +259,31 @@ pub fn Venn.overlap(self, first: Size, second: Size) -> Int {
 pub fn Venn.overlaps_with(self, list: Size) -> List<Int> {
   require list < @list_count
 
+  claim result.size == @list_count
+  claim every other in 0..@list_count { result[other] == @shared(list, other) }
+
   var counts = List.filled(@list_count, 0)
-  for at in @involving[list] {
+  for done, at in @involving[list] {
+    invariant counts.size == @list_count
+    invariant every other in 0..@list_count {
+      counts[other] == @involving[list][..done].sum(each => keys_in(@regions[each], other))
+    }
+
     region = @regions[at]
-    for other in region.lists { counts[other] += region.keys.size }
+    spec before = counts
+    for added, other in region.lists {
+      invariant counts.size == @list_count
+      invariant every each in 0..@list_count {
+        counts[each]
+          == before[each] + if region.lists[..added].has(each) { region.keys.size } else { 0 }
+      }
+
+      counts[other] += region.keys.size
+    }
+  }
+
+  prove every other in 0..@list_count { counts[other] == @shared(list, other) } by {
+    shared_by_regions(self, list, other)
   }
 
   counts
@@ -254,10 +291,28 @@ pub fn Venn.overlaps_with(self, list: Size) -> List<Int> {
 
 // Returns each pair of lists that share a key, in ascending order.
 pub fn Venn.overlaps(self) -> List<Overlap> {
+  claim every pair in result {
+    pair.first < pair.second < @list_count
+      and 0 < pair.count
+      and pair.count == @shared(pair.first, pair.second)
+  }
+
+  claim every a in 0..@list_count {
+    every b in a + 1..@list_count {
+      @shared(a, b) == 0 or result.any(pair => pair.first == a and pair.second == b)
+    }
+  }
+
+  claim result.all_distinct(pair => (pair.first, pair.second))
+
   var overlaps = List<Overlap>()
   for first in 0..@list_count {
+    invariant @has_overlaps_before(overlaps, first, 0)
+
     counts = @overlaps_with(first)
     for second in first + 1..@list_count {
+      invariant @has_overlaps_before(overlaps, first, second)
+
       if counts[second] > 0 {
         overlaps.push(Overlap { first, second, count: counts[second] })
       }
@@ -354,6 +409,8 @@ fn Region.matches(self, query: Query) -> Bool {
   }
 }
 
+// The claims above are written in terms of these definitions, which are never compiled.
+
 pub spec fn is_ascending(numbers: [Int]) -> Bool {
   every j in 0..numbers.size {
     every i in 0..j { numbers[i] < numbers[j] }
@@ -370,34 +427,37 @@ pub spec fn lists_with<K: Exact + Equal>(source: [List<K>], key: K) -> [Int] {
   lists_with(source[..source.size - 1], key) + if last.has(key) { [source.size - 1] } else { [] }
 }
 
-spec fn regions_with<K: Key + Owned>(regions: [Region<K>], list: Size) -> [Int] {
-  claim every at in result { 0 <= at < regions.size and regions[at].lists.has(list) }
-  claim every at in 0..regions.size { result.has(at) == regions[at].lists.has(list) }
+// Each different key of all the lists, once.
+pub spec fn Venn.all_keys(self) -> [K] {
+  claim result.all_distinct(key => key)
+  claim every key: K { result.has(key) == @source.any(keys => keys.has(key)) }
 
-  last = regions.last() else return []
-  regions_with(regions[..regions.size - 1], list)
-    + if last.lists.has(list) { [regions.size - 1] } else { [] }
+  @members.keys()
 }
 
-spec fn seen_in<K: Key, T: Owned>(sightings: Map<K, Sighting<T>>, key: K) -> [Int] {
-  if sightings.get(key) is some(sighting) { sighting.lists } else { [] }
+// How many different keys are in both lists.
+pub spec fn Venn.shared(self, first: Int, second: Int) -> Int {
+  @all_keys()
+    .count(key => lists_with(@source, key).has(first) and lists_with(@source, key).has(second))
 }
 
-spec fn agrees<K: Key, T: Owned>(sightings: Map<K, Sighting<T>>, source: [List<K>]) -> Bool {
-  every key: K {
-    seen_in(sightings, key) == lists_with(source, key)
-      and sightings.has(key) == (lists_with(source, key).size > 0)
-  }
+// The keys without their repeats.
+pub spec fn distinct<K: Exact + Equal>(keys: [K]) -> [K] {
+  claim result.all_distinct(key => key)
+  claim every key in keys { result.has(key) }
+  claim every key in result { keys.has(key) }
+
+  last = keys.last() else return []
+  before = keys[..keys.size - 1]
+  distinct(before) + if before.has(last) { [] } else { [last] }
 }
 
-spec fn with_last(lists: [Int], list: Int) -> [Int] {
-  if lists.last() == list { lists } else { lists + [list] }
-}
+// The regions that involve a list add up to its distinct count.
+pub proof fn regions_add_up<K: Key + Copy + Owned, T: Copy + Owned>(venn: Venn<K, T>, list: Size) {
+  require list < venn.list_count
+  claim venn.regions.sum(region => if region.lists.has(list) { region.keys.size } else { 0 })
+    == distinct(venn.source[list]).size
 
-proof fn one_more_key<K: Key>(source: [List<K>], keys: [K], key: K) {
-  claim lists_with(source + [keys + [key]], key)
-    == with_last(lists_with(source + [keys], key), source.size)
-  claim every other: K {
-    other == key or lists_with(source + [keys + [key]], other) == lists_with(source + [keys], other)
-  }
+  count_by_regions(venn, lists => lists.has(list))
+  count_distinct(venn.all_keys(), venn.source[list])
 }
