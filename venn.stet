@@ -28,6 +28,9 @@ pub type Venn<K: Key + Copy + Owned, T: Copy + Owned> {
   claim @source.size == @list_count
   // A key is known exactly when some list has it, and it refers to the region for its lists.
   claim every key: K { @members.has(key) == (lists_with(@source, key).size > 0) }
+  claim every keys in @source {
+    every key in keys { @members.keys().has(key) }
+  }
   claim every key, member in @members {
     member.region < @regions.size and @regions[member.region].lists == lists_with(@source, key)
   }
@@ -71,15 +74,17 @@ pub fn split<K: Key + Copy + Owned, T: Copy + Owned, E>(
   spec var source = List<List<K>>()
   for list, items in lists {
     invariant source == lists[..list].map(items => items.map(key_of))
-    invariant agrees(sightings, source)
+    invariant agrees(sightings, key => lists_with(source, key))
 
     spec var keys = List<K>()
     for at, item in items {
       invariant keys == items[..at].map(key_of)
-      invariant agrees(sightings, source + [keys])
+      invariant agrees(
+        sightings,
+        key => lists_with(source, key) + if keys.has(key) { [list] } else { [] },
+      )
 
       key = key_of(item)
-      proof one_more_key(source, keys, key)
       spec keys = keys + [key]
       note_sighting(edit sightings, key, item, list)
     }
@@ -121,7 +126,11 @@ fn group<K: Key + Copy + Owned, T: Copy + Owned>(
   list_count: Size,
   source: ProofOnly<List<List<K>>>,
 ) -> Venn<K, T> {
-  proved require source.size == list_count and agrees(sightings, source)
+  proved require source.size == list_count and agrees(sightings, known => lists_with(source, known))
+  proved require every keys in source {
+    every key in keys { sightings.keys().has(key) }
+  }
+
   claim result.source == source
 
   var regions = List<Region<K>>(), members = Map<K, Member<T>>()
@@ -326,16 +335,34 @@ pub fn Venn.overlaps(self) -> List<Overlap> {
 pub fn Venn.is_within(self, inner: Size, outer: Size) -> Bool {
   require inner < @list_count, outer < @list_count
 
+  claim result == @covers(outer, inner)
+
+  proof within_by_regions(self, inner, outer)
+
   @involving[inner].all(at => @regions[at].involves(outer))
 }
 
 // Returns each case of a list that's within another, in ascending order. Two lists with the same
 // keys are each within the other.
 pub fn Venn.containments(self) -> List<Containment> {
+  claim every pair in result { pair.inner < @list_count and pair.outer < @list_count }
+  claim every a in 0..@list_count {
+    every b in 0..@list_count {
+      result.any(pair => pair.inner == a and pair.outer == b) == (a != b and @covers(b, a))
+    }
+  }
+
+  claim result.all_distinct(pair => (pair.inner, pair.outer))
+
   var containments = List<Containment>()
   for inner in 0..@list_count {
+    invariant @has_containments_before(containments, inner, 0)
+
     counts = @overlaps_with(inner)
     for outer, count in counts {
+      invariant @has_containments_before(containments, inner, outer)
+
+      proof within_by_counts(self, inner, outer)
       if outer != inner and count == counts[inner] {
         containments.push(Containment { inner, outer })
       }
@@ -349,14 +376,21 @@ pub fn Venn.containments(self) -> List<Containment> {
 pub fn Venn.is_redundant(self, list: Size) -> Bool {
   require list < @list_count
 
+  claim result == not @has_own_key(list)
+
+  proof own_key_by_regions(self, list)
   @involving[list].all(at => @regions[at].lists.size > 1)
 }
 
 // Returns the redundant lists, in ascending order. Any one of them can be dropped, but dropping
 // several may lose keys, since they may be all that covers each other.
 pub fn Venn.redundant_lists(self) -> List<Size> {
+  claim result == range_list(0, @list_count).filter(list => not @has_own_key(list))
+
   var lists = List<Size>()
   for list in 0..@list_count {
+    invariant lists == range_list(0, list).filter(each => not @has_own_key(each))
+
     if @is_redundant(list) { lists.push(list) }
   }
 
@@ -439,6 +473,20 @@ pub spec fn Venn.all_keys(self) -> [K] {
 pub spec fn Venn.shared(self, first: Int, second: Int) -> Int {
   @all_keys()
     .count(key => lists_with(@source, key).has(first) and lists_with(@source, key).has(second))
+}
+
+// Whether `outer` has every key of `inner`.
+pub spec fn Venn.covers(self, outer: Int, inner: Int) -> Bool {
+  require 0 <= outer < @source.size, 0 <= inner < @source.size
+
+  every key in @source[inner] { @source[outer].has(key) }
+}
+
+// Whether the list has a key that no other list has.
+pub spec fn Venn.has_own_key(self, list: Int) -> Bool {
+  0 <= list < @source.size and any key in @source[list] {
+    every other, keys in @source { other == list or not keys.has(key) }
+  }
 }
 
 // The keys without their repeats.

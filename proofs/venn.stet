@@ -7,25 +7,15 @@ spec fn seen_in<K: Key, T: Owned>(sightings: Map<K, Sighting<T>>, key: K) -> [In
   if sightings.get(key) is some(sighting) { sighting.lists } else { [] }
 }
 
-// The sightings say just what these lists do.
-spec fn agrees<K: Key, T: Owned>(sightings: Map<K, Sighting<T>>, source: [List<K>]) -> Bool {
+// The sightings give each key these lists, and leave out the keys that have none.
+spec fn agrees<K: Key, T: Owned>(sightings: Map<K, Sighting<T>>, lists_of: fn(K) -> [Int]) -> Bool {
   every key: K {
-    seen_in(sightings, key) == lists_with(source, key)
-      and sightings.has(key) == (lists_with(source, key).size > 0)
+    seen_in(sightings, key) == lists_of(key) and sightings.has(key) == (lists_of(key).size > 0)
   }
 }
 
 spec fn with_last(lists: [Int], list: Int) -> [Int] {
   if lists.last() == list { lists } else { lists + [list] }
-}
-
-// How `lists_with` changes when the last list gets another key.
-proof fn one_more_key<K: Key>(source: [List<K>], keys: [K], key: K) {
-  claim lists_with(source + [keys + [key]], key)
-    == with_last(lists_with(source + [keys], key), source.size)
-  claim every other: K {
-    other == key or lists_with(source + [keys + [key]], other) == lists_with(source + [keys], other)
-  }
 }
 
 // The positions of the regions that involve a list.
@@ -58,37 +48,37 @@ proof fn indexed_sum<K: Key + Owned>(regions: [Region<K>], list: Size, f: fn(Reg
 // How many of these keys belong to the region, or 0 if it doesn't pass the test.
 spec fn tally<K: Key + Owned>(
   region: Region<K>,
-  source: [List<K>],
+  lists_of: fn(K) -> [Int],
   keys: [K],
   test: fn([Int]) -> Bool,
 ) -> Int {
-  if test(region.lists) { keys.count(key => lists_with(source, key) == region.lists) } else { 0 }
+  if test(region.lists) { keys.count(key => lists_of(key) == region.lists) } else { 0 }
 }
 
 // Each key adds one to the tally of just one region.
 proof fn count_some_by_regions<K: Key + Owned>(
   regions: [Region<K>],
-  source: [List<K>],
+  lists_of: fn(K) -> [Int],
   keys: [K],
   test: fn([Int]) -> Bool,
 ) {
   require regions.all_distinct(region => region.lists)
   require every key in keys {
-    any region in regions { region.lists == lists_with(source, key) }
+    any region in regions { region.lists == lists_of(key) }
   }
 
-  claim regions.sum(region => tally(region, source, keys, test))
-    == keys.count(key => test(lists_with(source, key)))
+  claim regions.sum(region => tally(region, lists_of, keys, test))
+    == keys.count(key => test(lists_of(key)))
 
   if keys.last() is some(last) {
     before = keys[..keys.size - 1]
-    count_some_by_regions(regions, source, before, test)
-    if regions.find_where(region => region.lists == lists_with(source, last)) is some(at) {
+    count_some_by_regions(regions, lists_of, before, test)
+    if regions.find_where(region => region.lists == lists_of(last)) is some(at) {
       sum_differs_at(
         regions,
         at,
-        region => tally(region, source, keys, test),
-        region => tally(region, source, before, test),
+        region => tally(region, lists_of, keys, test),
+        region => tally(region, lists_of, before, test),
       )
     }
   }
@@ -102,11 +92,16 @@ proof fn count_by_regions<K: Key + Copy + Owned, T: Copy + Owned>(
   claim venn.regions.sum(region => if test(region.lists) { region.keys.size } else { 0 })
     == venn.all_keys().count(key => test(lists_with(venn.source, key)))
 
-  count_some_by_regions(venn.regions, venn.source, venn.all_keys(), test)
+  count_some_by_regions(
+    venn.regions,
+    key => lists_with(venn.source, key),
+    venn.members.keys(),
+    test,
+  )
   sum_same(
     venn.regions,
     region => if test(region.lists) { region.keys.size } else { 0 },
-    region => tally(region, venn.source, venn.all_keys(), test),
+    region => tally(region, key => lists_with(venn.source, key), venn.members.keys(), test),
   )
 }
 
@@ -152,4 +147,104 @@ spec fn Venn.has_overlaps_before(self, pairs: [Overlap], first: Int, second: Int
       }
     })
     and pairs.all_distinct(pair => (pair.first, pair.second))
+}
+
+// A list's regions are those of its keys.
+proof fn regions_of_list<K: Key + Copy + Owned, T: Copy + Owned>(venn: Venn<K, T>, list: Size) {
+  require list < venn.list_count
+  claim every key in venn.source[list] {
+    any at in venn.involving[list] { venn.regions[at].lists == lists_with(venn.source, key) }
+  }
+
+  claim every at in venn.involving[list] {
+    any key in venn.source[list] { venn.regions[at].lists == lists_with(venn.source, key) }
+  }
+
+  prove every key in venn.source[list] {
+    venn.members.has(key) and venn.involving[list].has(venn.members[key].region)
+  }
+
+  prove every at in venn.involving[list] {
+    venn.regions[at].lists == lists_with(venn.source, venn.regions[at].keys[0])
+      and venn.source[list].has(venn.regions[at].keys[0])
+  }
+}
+
+proof fn within_by_regions<K: Key + Copy + Owned, T: Copy + Owned>(
+  venn: Venn<K, T>,
+  inner: Size,
+  outer: Size,
+) {
+  require inner < venn.list_count, outer < venn.list_count
+  claim venn.involving[inner].all(at => venn.regions[at].lists.has(outer))
+    == venn.covers(outer, inner)
+
+  regions_of_list(venn, inner)
+}
+
+proof fn count_both<K: Exact>(keys: [K], f: fn(K) -> Bool, g: fn(K) -> Bool) {
+  claim keys.count(key => f(key) and g(key)) <= keys.count(f)
+  claim (keys.count(key => f(key) and g(key)) == keys.count(f)) == every key in keys {
+    if f(key) { g(key) }
+  }
+}
+
+proof fn within_by_counts<K: Key + Copy + Owned, T: Copy + Owned>(
+  venn: Venn<K, T>,
+  inner: Size,
+  outer: Size,
+) {
+  require inner < venn.list_count, outer < venn.list_count
+  claim (venn.shared(inner, outer) == venn.shared(inner, inner)) == venn.covers(outer, inner)
+
+  count_both(
+    venn.all_keys(),
+    key => lists_with(venn.source, key).has(inner),
+    key => lists_with(venn.source, key).has(outer),
+  )
+}
+
+// `pairs` is the answer of `containments`, up to but not including (inner, outer).
+spec fn Venn.has_containments_before(self, pairs: [Containment], inner: Int, outer: Int) -> Bool {
+  (every pair in pairs {
+    pair.inner < @list_count
+      and pair.outer < @list_count
+      and pair.inner != pair.outer
+      and @covers(pair.outer, pair.inner)
+      and (pair.inner < inner or (pair.inner == inner and pair.outer < outer))
+  })
+    and (every a in 0..@list_count {
+      every b in 0..@list_count {
+        if (a < inner or (a == inner and b < outer)) and a != b and @covers(b, a) {
+          pairs.any(pair => pair.inner == a and pair.outer == b)
+        }
+      }
+    })
+    and pairs.all_distinct(pair => (pair.inner, pair.outer))
+}
+
+proof fn is_alone<K: Exact + Equal>(source: [List<K>], list: Int, key: K) {
+  require 0 <= list < source.size, source[list].has(key)
+  claim (lists_with(source, key).size <= 1)
+    == every other, keys in source { other == list or not keys.has(key) }
+
+  spec lists = lists_with(source, key)
+  prove lists.has(list)
+  if lists.size > 1 {
+    prove lists[0] < lists[1] and source[lists[0]].has(key) and source[lists[1]].has(key)
+  }
+}
+
+proof fn own_key_by_regions<K: Key + Copy + Owned, T: Copy + Owned>(venn: Venn<K, T>, list: Size) {
+  require list < venn.list_count
+  claim venn.involving[list].all(at => venn.regions[at].lists.size > 1)
+    == not venn.has_own_key(list)
+
+  regions_of_list(venn, list)
+  prove every key in venn.source[list] {
+    (lists_with(venn.source, key).size <= 1)
+      == every other, keys in venn.source { other == list or not keys.has(key) }
+  } by {
+    is_alone(venn.source, list, key)
+  }
 }
