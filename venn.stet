@@ -69,16 +69,23 @@ pub fn split<K: Key + Copy + Owned, T: Copy + Owned, E>(
   key_of: fn(T) -> K fails E,
 ) -> Venn<K, T> fails E {
   claim if succeeds { result.source == lists.map(items => items.map(key_of)) }
+  claim if succeeds {
+    every key: K {
+      if result.item(key) is some(item) { key_of(item) == key }
+    }
+  }
 
   var sightings = Map<K, Sighting<T>>()
   spec var source = List<List<K>>()
   for list, items in lists {
     invariant source == lists[..list].map(items => items.map(key_of))
+    invariant every key, sighting in sightings { key_of(sighting.item) == key }
     invariant agrees(sightings, key => lists_with(source, key))
 
     spec var keys = List<K>()
     for at, item in items {
       invariant keys == items[..at].map(key_of)
+      invariant every key, sighting in sightings { key_of(sighting.item) == key }
       invariant agrees(
         sightings,
         key => lists_with(source, key) + if keys.has(key) { [list] } else { [] },
@@ -132,11 +139,18 @@ fn group<K: Key + Copy + Owned, T: Copy + Owned>(
   }
 
   claim result.source == source
+  claim every key, member in result.members {
+    (old sightings).get(key) is some(sighting) and identical(member.item, sighting.item)
+  }
 
   var regions = List<Region<K>>(), members = Map<K, Member<T>>()
   var positions = Map<List<Size>, Size>()
   for at, (key, sighting) in take sightings.into_list() {
     invariant members.keys() == (old sightings).keys()[..at]
+    invariant every known, member in members {
+      (old sightings).get(known) is some(seen) and identical(member.item, seen.item)
+    }
+
     invariant every lists, position in positions {
       position < regions.size and regions[position].lists == lists
     }
@@ -234,6 +248,8 @@ pub fn Venn.lists_of(self, key: read K) -> [Size] {
 // Returns the first item that had this key.
 pub fn Venn.item(self, key: read K) -> read T? {
   from self
+
+  claim (result is not none) == @all_keys().has(key)
 
   (try @members.get(key)).item
 }
@@ -399,8 +415,16 @@ pub fn Venn.redundant_lists(self) -> List<Size> {
 
 // Returns the keys that are in `count` lists or more.
 pub fn Venn.keys_in_at_least(self, count: Int) -> List<K> {
+  claim result == @all_keys().filter(key => @source.count(keys => keys.has(key)) >= count)
+
   var keys = List<K>()
+  spec var done = 0
   for key, member in @members {
+    invariant _rest.size() + done == @members.size
+    invariant keys
+      == @all_keys()[..done].filter(each => @source.count(list => list.has(each)) >= count)
+
+    spec done += 1
     if @regions[member.region].lists.size >= count { keys.push(key) }
   }
 
@@ -409,10 +433,25 @@ pub fn Venn.keys_in_at_least(self, count: Int) -> List<K> {
 
 // Returns the first item for each key that matches the query.
 pub fn Venn.items_matching(self, query: Query) -> List<T> fails NoSuchList {
+  claim succeeds == query.fits(@list_count)
+  claim if succeeds {
+    identical(result, @keys_matching(query).map(key => @members[key].item))
+  }
+
   query.check(@list_count)
   is_chosen = @regions.map(region => region.matches(query))
   var items = List<T>()
+  spec var done = 0
   for _, member in @members {
+    invariant _rest.size() + done == @members.size
+    invariant identical(
+      items,
+      @all_keys()[..done]
+        .filter(key => query.holds(lists_with(@source, key)))
+        .map(key => @members[key].item),
+    )
+
+    spec done += 1
     if is_chosen[member.region] { items.push(member.item) }
   }
 
@@ -421,12 +460,18 @@ pub fn Venn.items_matching(self, query: Query) -> List<T> fails NoSuchList {
 
 // Returns how many keys match the query, without visiting them.
 pub fn Venn.count_matching(self, query: Query) -> Int fails NoSuchList {
+  claim succeeds == query.fits(@list_count)
+  claim if succeeds { result == @keys_matching(query).size }
+
   query.check(@list_count)
+  proof count_by_regions(self, lists => query.holds(lists))
   @regions.sum(region => if region.matches(query) { region.keys.size } else { 0 })
 }
 
 // If an unknown list counted as empty, a slip in "not on the opt-out list" would match everyone.
 fn Query.check(self, list_count: Size) fails NoSuchList {
+  claim succeeds == @fits(list_count)
+
   match self {
     :in_list(list) => if list >= list_count { fail NoSuchList { list, list_count } }
     :all_of(parts) | :any_of(parts) => for part in parts { part.check(list_count) }
@@ -435,6 +480,8 @@ fn Query.check(self, list_count: Size) fails NoSuchList {
 }
 
 fn Region.matches(self, query: Query) -> Bool {
+  claim result == query.holds(@lists)
+
   match query {
     :in_list(list) => @involves(list)
     :all_of(parts) => parts.all(part => @matches(part))
@@ -454,6 +501,7 @@ pub spec fn is_ascending(numbers: [Int]) -> Bool {
 // The positions of the lists that have this key.
 pub spec fn lists_with<K: Exact + Equal>(source: [List<K>], key: K) -> [Int] {
   claim is_ascending(result)
+  claim result.size == source.count(keys => keys.has(key))
   claim every list in result { 0 <= list < source.size and source[list].has(key) }
   claim every list in 0..source.size { result.has(list) == source[list].has(key) }
 
@@ -487,6 +535,29 @@ pub spec fn Venn.has_own_key(self, list: Int) -> Bool {
   0 <= list < @source.size and any key in @source[list] {
     every other, keys in @source { other == list or not keys.has(key) }
   }
+}
+
+// Whether the query only names lists that exist.
+pub spec fn Query.fits(self, list_count: Int) -> Bool {
+  match self {
+    :in_list(list) => list < list_count
+    :all_of(parts) | :any_of(parts) => every part in parts { part.fits(list_count) }
+    :negated(part) => part.fits(list_count)
+  }
+}
+
+// Whether the query is true of a key that's in just these lists.
+pub spec fn Query.holds(self, lists: [Int]) -> Bool {
+  match self {
+    :in_list(list) => lists.has(list)
+    :all_of(parts) => every part in parts { part.holds(lists) }
+    :any_of(parts) => any part in parts { part.holds(lists) }
+    :negated(part) => not part.holds(lists)
+  }
+}
+
+pub spec fn Venn.keys_matching(self, query: Query) -> [K] {
+  @all_keys().filter(key => query.holds(lists_with(@source, key)))
 }
 
 // The keys without their repeats.
