@@ -557,6 +557,11 @@ pub spec fn Query.holds(self, lists: [Int]) -> Bool {
 }
 
 pub spec fn Venn.keys_matching(self, query: Query) -> [K] {
+  claim result.all_distinct(key => key)
+  claim every key in result {
+    @all_keys().has(key) and query.holds(lists_with(@source, key))
+  }
+
   @all_keys().filter(key => query.holds(lists_with(@source, key)))
 }
 
@@ -569,6 +574,31 @@ pub spec fn distinct<K: Exact + Equal>(keys: [K]) -> [K] {
   last = keys.last() else return []
   before = keys[..keys.size - 1]
   distinct(before) + if before.has(last) { [] } else { [last] }
+}
+
+// A key that some list has is in exactly one region, once, and that's the region for its lists.
+pub proof fn one_region_for<K: Key + Copy + Owned, T: Copy + Owned>(venn: Venn<K, T>, key: K) {
+  claim venn.regions.count(region => region.keys.has(key)) == Int(venn.all_keys().has(key))
+  claim every region in venn.regions { region.keys.all_distinct(each => each) }
+  claim every region in venn.regions {
+    region.keys.has(key) == (region.lists == lists_with(venn.source, key))
+  }
+
+  prove every region in venn.regions { region.keys.all_distinct(each => each) } by {
+    filter_keeps_distinct(venn.all_keys(), each => lists_with(venn.source, each) == region.lists)
+  }
+
+  prove every region in venn.regions {
+    region.keys.has(key) == (region.lists == lists_with(venn.source, key))
+  } by {
+    prove lists_with(venn.source, region.keys[0]) == region.lists
+      and venn.members.has(region.keys[0])
+    filter_is(venn.all_keys(), each => lists_with(venn.source, each) == region.lists)
+  }
+
+  if venn.members.get(key) is some(member) {
+    count_differs_at(venn.regions, member.region, region => region.keys.has(key), _ => false)
+  }
 }
 
 // The regions that involve a list add up to its distinct count.

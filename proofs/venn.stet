@@ -248,3 +248,8 @@ proof fn own_key_by_regions<K: Key + Copy + Owned, T: Copy + Owned>(venn: Venn<K
     is_alone(venn.source, list, key)
   }
 }
+
+proof fn filter_keeps_distinct<K: Exact + Equal>(keys: [K], test: fn(K) -> Bool) {
+  require keys.all_distinct(key => key)
+  claim keys.filter(test).all_distinct(key => key)
+}
