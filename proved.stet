@@ -1,5 +1,5 @@
-// The rules in NOTES.md, stated on the caller's own lists and the package's public calls, without
-// its spec functions. Users can't import this file.
+// What must never go wrong for a user, stated on their own lists and on what the package returns.
+// This file is only here for its proofs, and users can't import it.
 import ./venn { Query, Venn }
 
 fn split(lists: [List<Text>]) -> Venn<Text, Text> {

@@ -128,6 +128,7 @@ fn note_sighting<K: Key + Copy + Owned, T: Copy + Owned>(
   }
 }
 
+// Puts each key in the region for its lists, which is made when its first key turns up.
 fn group<K: Key + Copy + Owned, T: Copy + Owned>(
   take sightings: Map<K, Sighting<T>>,
   list_count: Size,
@@ -167,7 +168,6 @@ fn group<K: Key + Copy + Owned, T: Copy + Owned>(
 
     spec before = members.keys()
     spec added = key
-    spec old_regions = regions
     prove sighting.lists == lists_with(source, key)
     prove not members.has(key)
     region = positions.get_or_insert(sighting.lists, regions.size)
@@ -203,11 +203,7 @@ fn index_by_list<K: Key + Owned>(regions: [Region<K>], list_count: Size) -> List
 
   var involving = List.filled(list_count, List<Size>())
   for at, region in regions {
-    invariant involving.size == list_count
-    invariant every list, positions in involving { positions == regions_with(regions[..at], list) }
-
     for done, list in region.lists {
-      invariant involving.size == list_count
       invariant every other, positions in involving {
         positions
           == regions_with(regions[..at], other)
@@ -272,11 +268,9 @@ pub fn Venn.overlap(self, first: Size, second: Size) -> Int {
   claim result == @shared(first, second)
 
   proof shared_by_regions(self, first, second)
-
-  @involving[first].sum(at => if @regions[at].involves(second) {
-    @regions[at].keys.size
-  } else {
-    0
+  @involving[first].sum(at => {
+    region = @regions[at]
+    if region.involves(second) { region.keys.size } else { 0 }
   })
 }
 
@@ -332,8 +326,6 @@ pub fn Venn.overlaps(self) -> List<Overlap> {
 
   var overlaps = List<Overlap>()
   for first in 0..@list_count {
-    invariant @has_overlaps_before(overlaps, first, 0)
-
     counts = @overlaps_with(first)
     for second in first + 1..@list_count {
       invariant @has_overlaps_before(overlaps, first, second)
@@ -354,7 +346,6 @@ pub fn Venn.is_within(self, inner: Size, outer: Size) -> Bool {
   claim result == @covers(outer, inner)
 
   proof within_by_regions(self, inner, outer)
-
   @involving[inner].all(at => @regions[at].involves(outer))
 }
 
@@ -372,8 +363,6 @@ pub fn Venn.containments(self) -> List<Containment> {
 
   var containments = List<Containment>()
   for inner in 0..@list_count {
-    invariant @has_containments_before(containments, inner, 0)
-
     counts = @overlaps_with(inner)
     for outer, count in counts {
       invariant @has_containments_before(containments, inner, outer)
@@ -405,8 +394,6 @@ pub fn Venn.redundant_lists(self) -> List<Size> {
 
   var lists = List<Size>()
   for list in 0..@list_count {
-    invariant lists == range_list(0, list).filter(each => not @has_own_key(each))
-
     if @is_redundant(list) { lists.push(list) }
   }
 
@@ -418,13 +405,7 @@ pub fn Venn.keys_in_at_least(self, count: Int) -> List<K> {
   claim result == @all_keys().filter(key => @source.count(keys => keys.has(key)) >= count)
 
   var keys = List<K>()
-  spec var done = 0
   for key, member in @members {
-    invariant _rest.size() + done == @members.size
-    invariant keys
-      == @all_keys()[..done].filter(each => @source.count(list => list.has(each)) >= count)
-
-    spec done += 1
     if @regions[member.region].lists.size >= count { keys.push(key) }
   }
 
@@ -443,7 +424,6 @@ pub fn Venn.items_matching(self, query: Query) -> List<T> fails NoSuchList {
   var items = List<T>()
   spec var done = 0
   for _, member in @members {
-    invariant _rest.size() + done == @members.size
     invariant identical(
       items,
       @all_keys()[..done]
@@ -590,14 +570,6 @@ pub proof fn one_region_for<K: Key + Copy + Owned, T: Copy + Owned>(venn: Venn<K
 
   prove every region in venn.regions {
     region.keys.has(key) == (region.lists == lists_with(venn.source, key))
-  } by {
-    prove lists_with(venn.source, region.keys[0]) == region.lists
-      and venn.members.has(region.keys[0])
-    filter_is(venn.all_keys(), each => lists_with(venn.source, each) == region.lists)
-  }
-
-  if venn.members.get(key) is some(member) {
-    count_differs_at(venn.regions, member.region, region => region.keys.has(key), _ => false)
   }
 }
 

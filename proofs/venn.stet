@@ -41,7 +41,6 @@ proof fn indexed_sum<K: Key + Owned>(regions: [Region<K>], list: Size, f: fn(Reg
   if not regions.is_empty() {
     before = regions[..regions.size - 1]
     indexed_sum(before, list, f)
-    sum_same(regions_with(before, list), at => f(regions[at]), at => f(before[at]))
   }
 }
 
@@ -98,11 +97,6 @@ proof fn count_by_regions<K: Key + Copy + Owned, T: Copy + Owned>(
     venn.members.keys(),
     test,
   )
-  sum_same(
-    venn.regions,
-    region => if test(region.lists) { region.keys.size } else { 0 },
-    region => tally(region, key => lists_with(venn.source, key), venn.members.keys(), test),
-  )
 }
 
 proof fn count_distinct<K: Exact + Equal>(all: [K], keys: [K]) {
@@ -112,9 +106,6 @@ proof fn count_distinct<K: Exact + Equal>(all: [K], keys: [K]) {
   if keys.last() is some(last) {
     before = keys[..keys.size - 1]
     count_distinct(all, before)
-    if all.find_where(key => key == last) is some(at) {
-      count_differs_at(all, at, key => keys.has(key), key => before.has(key))
-    }
   }
 }
 
@@ -223,30 +214,12 @@ spec fn Venn.has_containments_before(self, pairs: [Containment], inner: Int, out
     and pairs.all_distinct(pair => (pair.inner, pair.outer))
 }
 
-proof fn is_alone<K: Exact + Equal>(source: [List<K>], list: Int, key: K) {
-  require 0 <= list < source.size, source[list].has(key)
-  claim (lists_with(source, key).size <= 1)
-    == every other, keys in source { other == list or not keys.has(key) }
-
-  spec lists = lists_with(source, key)
-  prove lists.has(list)
-  if lists.size > 1 {
-    prove lists[0] < lists[1] and source[lists[0]].has(key) and source[lists[1]].has(key)
-  }
-}
-
 proof fn own_key_by_regions<K: Key + Copy + Owned, T: Copy + Owned>(venn: Venn<K, T>, list: Size) {
   require list < venn.list_count
   claim venn.involving[list].all(at => venn.regions[at].lists.size > 1)
     == not venn.has_own_key(list)
 
   regions_of_list(venn, list)
-  prove every key in venn.source[list] {
-    (lists_with(venn.source, key).size <= 1)
-      == every other, keys in venn.source { other == list or not keys.has(key) }
-  } by {
-    is_alone(venn.source, list, key)
-  }
 }
 
 proof fn filter_keeps_distinct<K: Exact + Equal>(keys: [K], test: fn(K) -> Bool) {
