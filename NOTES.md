@@ -19,3 +19,8 @@
 ## Other rules
 - A query that names a list that doesn't exist is refused whole, even if that part of it couldn't
   change the answer, and even if the lists are empty.
+- A region says that it doesn't involve a list that doesn't exist, since it doesn't know how many
+  lists there are.
+- `keys_in_at_least` gives every key for a count of 1 or less.
+- An empty `:all_of` matches every key, and an empty `:any_of` matches none.
+- No list is reported as overlapping or being within itself by `overlaps()` or `containments()`.

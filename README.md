@@ -1,2 +1,84 @@
 # venn
-Splits the items of many lists into regions, by exactly which lists contain them.
+Splits the items of many lists into regions, by exactly which lists contain them. From those it
+answers who is on which list, how lists overlap, and whether any list adds nobody new.
+
+Add it to your project with `stet add PATH/TO/THIS/FOLDER team/venn`, and then:
+
+```stet
+import team/venn
+
+data Person { email: Text }
+
+fn people(emails: [Str]) -> List<Person> { emails.map(email => Person { email }) }
+
+fn main() {
+  staff = people(["ann@x.org", "bob@x.org", "cy@x.org"])
+  on_call = people(["Bob@x.org", "bob@x.org"])
+  opted_out = people(["cy@x.org", "dee@x.org"])
+
+  // A list is known by its position, so staff is 0, on_call is 1 and opted_out is 2.
+  diagram = venn.split([staff, on_call, opted_out], person => person.email.lower_ascii())
+
+  Console.print("{diagram.lists_of("bob@x.org")}")  // [0, 1]
+  Console.print("{diagram.overlap(0, 2)}")  // 1
+  Console.print("{diagram.redundant_lists()}")  // [1]
+
+  for person in diagram.items_matching(:all_of([:in_list(0), :negated(:in_list(2))])) {
+    Console.print(person.email)  // ann@x.org, and then bob@x.org
+  }
+}
+```
+
+demo/main.stet reports on nine mailing lists, and shows how to give them names.
+
+| Call | What it gives |
+|-|-|
+| `split(lists, key_of)` | A `Venn`, which has the rest. If `key_of` fails, so does this. |
+| `regions` | A `Region { lists, keys }` for each combination of lists that occurs. `region.involves(list)` tests one. |
+| `list_count`, `key_count()` | How many lists there are, and how many different keys. |
+| `lists_of(key)` | The lists that have a key, which is an empty slice for an unknown key. |
+| `item(key)` | The first item that had the key, or none. |
+| `distinct_count(list)` | How many different keys a list has. |
+| `overlap(a, b)`, `overlaps_with(a)` | How many keys a list shares with one list, or with each. |
+| `overlaps()` | An `Overlap { first, second, count }` for each pair that shares a key. |
+| `is_within(inner, outer)`, `containments()` | Whether one list has only keys of another, or every such pair. |
+| `is_redundant(list)`, `redundant_lists()` | Whether a list has no key of its own, or every such list. |
+| `keys_in_at_least(n)` | The keys that are in `n` lists or more. |
+| `items_matching(query)`, `count_matching(query)` | One item for each key that matches, or how many there are. |
+
+A query is `:in_list(list)`, `:all_of([…])` for "and", `:any_of([…])` for "or" or `:negated(…)` for
+"not", nested as you like. "Not" means the keys of the other lists that were given.
+
+- **Drop one redundant list at a time,** and then split again. Two lists with the same keys are both
+  redundant. To see who you'd lose by dropping several, ask for `:negated(:any_of([…]))` of those
+  that you'd keep.
+- An empty list is redundant, and is within every list.
+- If several items have the same key, the first stands for it, whichever list you ask about.
+- Keys, items and regions come in the order in which they first appear. Lists and pairs of lists
+  come in ascending order.
+- A query that names a list that doesn't exist fails with `NoSuchList`. Passing such a position to
+  another of a `Venn`'s calls panics, as a bad index does.
+
+The number of lists has no limit, and `split` takes time in proportion to the number of items: about
+5 seconds for nine lists of a million addresses each. `overlaps()` and `containments()` look at
+every pair of lists, which took 0.4 seconds for 20,000 short ones. Queries are worked out by
+recursion, so give a long "or" to one `:any_of` in place of nesting it.
+
+## What's proved
+- Every key is in exactly one region, once, and that region names exactly the lists that have it. No
+  region is empty, and no two have the same lists.
+- The regions that involve a list add up to its number of different keys.
+- Repeats within a list don't change any key's memberships.
+- A list is called redundant exactly when it has no key of its own, so dropping it alone loses nobody.
+- Distinct counts, overlaps, containments and `keys_in_at_least` are exactly what the lists
+  themselves give, with nothing left out or given twice.
+- A query gives one item for each key that matches and for no other, and that item has that key. It
+  fails exactly when it names a list that doesn't exist.
+
+The proofs are checked for Text keys and the key functions used in this folder, and they cover the
+calls that return. proved.stet states the main rules on a caller's own lists.
+
+These are only tested: that the item for a key is the *first* one, the order of keys, regions and
+pairs, what `NoSuchList` holds, and that a key function is called once for each item and has its
+failure passed on. The tests also compare every call with a slow model, and run millions of items.
+Indexes and sums that the compiler couldn't prove safe are checked at run time.
