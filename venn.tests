@@ -1,3 +1,6 @@
+import sim
+import tasks
+
 data Person { email: Text, name: Text }
 
 // Splits lists that are written as words, each of which is its own key.
@@ -122,4 +125,47 @@ test "a query that names an unknown list is refused, wherever that is" {
   query: Query = each(:negated(:in_list(2)), :any_of([:in_list(0), :in_list(2)]))
   expect venn.items_matching(query) fails NoSuchList { list: 2, list_count: 2 }
   expect venn.count_matching(query) fails NoSuchList { list: 2, list_count: 2 }
+}
+
+test "a refused query says which list it named, and how many there are" {
+  _ = of_words(["ann", "bob"]).count_matching(:in_list(7)) catch e {
+    expect "{e}" == "the query names list 7, but lists count from 0 and the number of them is 2"
+    return
+  }
+
+  panic("the query wasn't refused")
+}
+
+// Each place where one of a Venn's calls takes a list's position.
+type Place =
+  | distinct_count
+  | overlap_first
+  | overlap_second
+  | overlaps_with
+  | is_within_inner
+  | is_within_outer
+  | is_redundant
+
+// Makes the call with `list` in that place, and 0 in any other.
+fn panics_at(venn: Venn<Text, Text>, place: Place, list: Size) -> Bool {
+  tasks.isolated(() => match place {
+    :distinct_count => _ = venn.distinct_count(list)
+    :overlap_first => _ = venn.overlap(list, 0)
+    :overlap_second => _ = venn.overlap(0, list)
+    :overlaps_with => _ = venn.overlaps_with(list)
+    :is_within_inner => _ = venn.is_within(list, 0)
+    :is_within_outer => _ = venn.is_within(0, list)
+    :is_redundant => _ = venn.is_redundant(list)
+  }) catch stop {
+    return stop.reason is :panic
+  }
+
+  false
+}
+
+test "a call panics exactly when it's given a position that doesn't exist" {
+  sim.allow_panics(1)
+  venn = of_words([each("ann bob", ""), "bob"])
+  list = each(0, 1, 2, 3, 1 << 40)
+  expect panics_at(venn, each(Place.all), list) == (list >= 2)
 }
