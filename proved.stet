@@ -3,6 +3,8 @@
 import ./venn { Query, Venn }
 
 fn split(lists: [List<Text>]) -> Venn<Text, Text> {
+  claim never panics
+  claim terminates
   claim result.source == lists
   claim every email: Text {
     if result.item(email) is some(item) { item == email }

@@ -68,6 +68,8 @@ pub fn split<K: Key + Copy + Owned, T: Copy + Owned, E>(
   lists: [List<T>],
   key_of: fn(T) -> K fails E,
 ) -> Venn<K, T> fails E {
+  claim never panics
+  claim terminates
   claim if succeeds { result.source == lists.map(items => items.map(key_of)) }
   claim if succeeds {
     every key: K {
@@ -219,6 +221,8 @@ fn index_by_list<K: Key + Owned>(regions: [Region<K>], list_count: Size) -> List
 
 // Returns whether this region's keys are in the list.
 pub fn Region.involves(self, list: Size) -> Bool {
+  claim never panics
+  claim terminates
   claim result == @lists.has(list)
 
   @lists.get(@lists.partition_point(other => other < list)) == list
@@ -226,6 +230,8 @@ pub fn Region.involves(self, list: Size) -> Bool {
 
 // Returns how many different keys there are in all the lists together.
 pub fn Venn.key_count(self) -> Size {
+  claim never panics
+  claim terminates
   claim result == @all_keys().size
 
   @members.size
@@ -235,6 +241,8 @@ pub fn Venn.key_count(self) -> Size {
 pub fn Venn.lists_of(self, key: read K) -> [Size] {
   from self
 
+  claim never panics
+  claim terminates
   claim result == lists_with(@source, key)
 
   member = @members.get(key) else return []
@@ -245,6 +253,8 @@ pub fn Venn.lists_of(self, key: read K) -> [Size] {
 pub fn Venn.item(self, key: read K) -> read T? {
   from self
 
+  claim never panics
+  claim terminates
   claim (result is not none) == @all_keys().has(key)
 
   (try @members.get(key)).item
@@ -254,10 +264,14 @@ pub fn Venn.item(self, key: read K) -> read T? {
 pub fn Venn.distinct_count(self, list: Size) -> Int {
   require list < @list_count
 
+  claim never panics
+  claim terminates
   claim result == distinct(@source[list]).size
 
   proof indexed_sum(@regions, list, region => region.keys.size)
   proof regions_add_up(self, list)
+  proof count_by_regions(self, lists => lists.has(list))
+  prove @involving[list].sum(at => @regions[at].keys.size) <= @members.size
   @involving[list].sum(at => @regions[at].keys.size)
 }
 
@@ -265,6 +279,8 @@ pub fn Venn.distinct_count(self, list: Size) -> Int {
 pub fn Venn.overlap(self, first: Size, second: Size) -> Int {
   require first < @list_count, second < @list_count
 
+  claim never panics
+  claim terminates
   claim result == @shared(first, second)
 
   proof shared_by_regions(self, first, second)
@@ -278,6 +294,8 @@ pub fn Venn.overlap(self, first: Size, second: Size) -> Int {
 pub fn Venn.overlaps_with(self, list: Size) -> List<Int> {
   require list < @list_count
 
+  claim never panics
+  claim terminates
   claim result.size == @list_count
   claim every other in 0..@list_count { result[other] == @shared(list, other) }
 
@@ -297,6 +315,10 @@ pub fn Venn.overlaps_with(self, list: Size) -> List<Int> {
           == before[each] + if region.lists[..added].has(each) { region.keys.size } else { 0 }
       }
 
+      proof partial_overlap_fits(self, list, other, done + 1)
+      prove not region.lists[..added].has(other)
+      prove counts[other] + region.keys.size
+        == @involving[list][..done + 1].sum(each => keys_in(@regions[each], other))
       counts[other] += region.keys.size
     }
   }
@@ -310,6 +332,8 @@ pub fn Venn.overlaps_with(self, list: Size) -> List<Int> {
 
 // Returns each pair of lists that share a key, in ascending order.
 pub fn Venn.overlaps(self) -> List<Overlap> {
+  claim never panics
+  claim terminates
   claim every pair in result {
     pair.first < pair.second < @list_count
       and 0 < pair.count
@@ -343,6 +367,8 @@ pub fn Venn.overlaps(self) -> List<Overlap> {
 pub fn Venn.is_within(self, inner: Size, outer: Size) -> Bool {
   require inner < @list_count, outer < @list_count
 
+  claim never panics
+  claim terminates
   claim result == @covers(outer, inner)
 
   proof within_by_regions(self, inner, outer)
@@ -352,6 +378,8 @@ pub fn Venn.is_within(self, inner: Size, outer: Size) -> Bool {
 // Returns each case of a list that's within another, in ascending order. Two lists with the same
 // keys are each within the other.
 pub fn Venn.containments(self) -> List<Containment> {
+  claim never panics
+  claim terminates
   claim every pair in result { pair.inner < @list_count and pair.outer < @list_count }
   claim every a in 0..@list_count {
     every b in 0..@list_count {
@@ -381,6 +409,8 @@ pub fn Venn.containments(self) -> List<Containment> {
 pub fn Venn.is_redundant(self, list: Size) -> Bool {
   require list < @list_count
 
+  claim never panics
+  claim terminates
   claim result == not @has_own_key(list)
 
   proof own_key_by_regions(self, list)
@@ -390,6 +420,8 @@ pub fn Venn.is_redundant(self, list: Size) -> Bool {
 // Returns the redundant lists, in ascending order. Any one of them can be dropped, but dropping
 // several may lose keys, since they may be all that covers each other.
 pub fn Venn.redundant_lists(self) -> List<Size> {
+  claim never panics
+  claim terminates
   claim result == range_list(0, @list_count).filter(list => not @has_own_key(list))
 
   var lists = List<Size>()
@@ -402,6 +434,8 @@ pub fn Venn.redundant_lists(self) -> List<Size> {
 
 // Returns the keys that are in `count` lists or more.
 pub fn Venn.keys_in_at_least(self, count: Int) -> List<K> {
+  claim never panics
+  claim terminates
   claim result == @all_keys().filter(key => @source.count(keys => keys.has(key)) >= count)
 
   var keys = List<K>()
@@ -414,6 +448,8 @@ pub fn Venn.keys_in_at_least(self, count: Int) -> List<K> {
 
 // Returns the first item for each key that matches the query.
 pub fn Venn.items_matching(self, query: Query) -> List<T> fails NoSuchList {
+  claim never panics except ["deep recursion"]
+  claim terminates
   claim succeeds == query.fits(@list_count)
   claim if succeeds {
     identical(result, @keys_matching(query).map(key => @members[key].item))
@@ -440,6 +476,8 @@ pub fn Venn.items_matching(self, query: Query) -> List<T> fails NoSuchList {
 
 // Returns how many keys match the query, without visiting them.
 pub fn Venn.count_matching(self, query: Query) -> Int fails NoSuchList {
+  claim never panics except ["deep recursion"]
+  claim terminates
   claim succeeds == query.fits(@list_count)
   claim if succeeds { result == @keys_matching(query).size }
 

@@ -122,6 +122,20 @@ proof fn shared_by_regions<K: Key + Copy + Owned, T: Copy + Owned>(
   count_by_regions(venn, lists => lists.has(first) and lists.has(second))
 }
 
+// An overlap that's partly added up is at most the number of keys, so it can't overflow.
+proof fn partial_overlap_fits<K: Key + Copy + Owned, T: Copy + Owned>(
+  venn: Venn<K, T>,
+  first: Size,
+  second: Size,
+  done: Int,
+) {
+  require first < venn.list_count, 0 <= done <= venn.involving[first].size
+  claim venn.involving[first][..done].sum(at => keys_in(venn.regions[at], second))
+    <= venn.members.size
+
+  shared_by_regions(venn, first, second)
+}
+
 // `pairs` is the answer of `overlaps`, up to but not including (first, second).
 spec fn Venn.has_overlaps_before(self, pairs: [Overlap], first: Int, second: Int) -> Bool {
   (every pair in pairs {
