@@ -347,6 +347,7 @@ pub fn Venn.overlaps(self) -> List<Overlap> {
   }
 
   claim result.all_distinct(pair => (pair.first, pair.second))
+  claim pairs_ascend(result, pair => (pair.first, pair.second))
 
   var overlaps = List<Overlap>()
   for first in 0..@list_count {
@@ -388,6 +389,7 @@ pub fn Venn.containments(self) -> List<Containment> {
   }
 
   claim result.all_distinct(pair => (pair.inner, pair.outer))
+  claim pairs_ascend(result, pair => (pair.inner, pair.outer))
 
   var containments = List<Containment>()
   for inner in 0..@list_count {
@@ -513,6 +515,13 @@ fn Region.matches(self, query: Query) -> Bool {
 pub spec fn is_ascending(numbers: [Int]) -> Bool {
   every j in 0..numbers.size {
     every i in 0..j { numbers[i] < numbers[j] }
+  }
+}
+
+// Whether the pairs are in order of their first lists, and then of their second.
+pub spec fn pairs_ascend<P: Exact>(pairs: [P], lists_of: fn(P) -> (Int, Int)) -> Bool {
+  every j in 0..pairs.size {
+    every i in 0..j { lists_of(pairs[i]) < lists_of(pairs[j]) }
   }
 }
 

@@ -151,7 +151,7 @@ spec fn Venn.has_overlaps_before(self, pairs: [Overlap], first: Int, second: Int
         }
       }
     })
-    and pairs.all_distinct(pair => (pair.first, pair.second))
+    and pairs_ascend(pairs, pair => (pair.first, pair.second))
 }
 
 // A list's regions are those of its keys.
@@ -225,7 +225,7 @@ spec fn Venn.has_containments_before(self, pairs: [Containment], inner: Int, out
         }
       }
     })
-    and pairs.all_distinct(pair => (pair.inner, pair.outer))
+    and pairs_ascend(pairs, pair => (pair.inner, pair.outer))
 }
 
 proof fn own_key_by_regions<K: Key + Copy + Owned, T: Copy + Owned>(venn: Venn<K, T>, list: Size) {
