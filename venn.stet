@@ -40,6 +40,10 @@ pub type Venn<K: Key + Copy + Owned, T: Copy + Owned> {
       and region.keys == @members.keys().filter(key => lists_with(@source, key) == region.lists)
   }
   claim @regions.all_distinct(region => region.lists)
+  // Keys and regions are in the order in which they first appear.
+  claim @members.keys() == distinct(joined(@source))
+  claim @regions.map(region => region.lists)
+    == distinct(@members.keys().map(key => lists_with(@source, key)))
   claim @involving.size == @list_count
   claim every list, positions in @involving { positions == regions_with(@regions, list) }
 
@@ -83,10 +87,12 @@ pub fn split<K: Key + Copy + Owned, T: Copy + Owned, E>(
     invariant source == lists[..list].map(items => items.map(key_of))
     invariant every key, sighting in sightings { key_of(sighting.item) == key }
     invariant agrees(sightings, key => lists_with(source, key))
+    invariant sightings.keys() == distinct(joined(source))
 
     spec var keys = List<K>()
     for at, item in items {
       invariant keys == items[..at].map(key_of)
+      invariant sightings.keys() == distinct(joined(source) + keys)
       invariant every key, sighting in sightings { key_of(sighting.item) == key }
       invariant agrees(
         sightings,
@@ -94,6 +100,8 @@ pub fn split<K: Key + Copy + Owned, T: Copy + Owned, E>(
       )
 
       key = key_of(item)
+      proof distinct_with(joined(source) + keys, key)
+      prove joined(source) + keys + [key] == joined(source) + (keys + [key])
       spec keys = keys + [key]
       note_sighting(edit sightings, key, item, list)
     }
@@ -122,6 +130,9 @@ fn note_sighting<K: Key + Copy + Owned, T: Copy + Owned>(
     sightings.has(other) == (other == old key or (old sightings).has(other))
   }
 
+  claim sightings.keys()
+    == (old sightings).keys() + if (old sightings).has(old key) { [] } else { [old key] }
+
   if edit sightings.get(key) is some(sighting) {
     // The lists are read in order, so a repeat finds its own list at the end.
     if sighting.lists.last() != list { sighting.lists.push(list) }
@@ -141,6 +152,8 @@ fn group<K: Key + Copy + Owned, T: Copy + Owned>(
     every key in keys { sightings.keys().has(key) }
   }
 
+  proved require sightings.keys() == distinct(joined(source))
+
   claim result.source == source
   claim every key, member in result.members {
     (old sightings).get(key) is some(sighting) and identical(member.item, sighting.item)
@@ -159,6 +172,8 @@ fn group<K: Key + Copy + Owned, T: Copy + Owned>(
     }
 
     invariant every position, region in regions { positions.get(region.lists) == position }
+    invariant regions.map(region => region.lists)
+      == distinct(members.keys().map(known => lists_with(source, known)))
     invariant every known, member in members {
       member.region < regions.size and regions[member.region].lists == lists_with(source, known)
     }
@@ -170,6 +185,8 @@ fn group<K: Key + Copy + Owned, T: Copy + Owned>(
 
     spec before = members.keys()
     spec added = key
+    spec combinations = regions.map(each => each.lists)
+    proof distinct_with(before.map(known => lists_with(source, known)), lists_with(source, key))
     prove sighting.lists == lists_with(source, key)
     prove not members.has(key)
     region = positions.get_or_insert(sighting.lists, regions.size)
@@ -185,6 +202,9 @@ fn group<K: Key + Copy + Owned, T: Copy + Owned>(
     regions[region].keys.push(key)
     members.put(key, Member { item: sighting.item, region })
     prove members.keys() == before + [added]
+    prove regions.map(each => each.lists)
+      == combinations
+        + if combinations.has(lists_with(source, added)) { [] } else { [lists_with(source, added)] }
     prove every position, each in regions {
       (position == region) == (each.lists == lists_with(source, added))
     }
@@ -536,8 +556,9 @@ pub spec fn lists_with<K: Exact + Equal>(source: [List<K>], key: K) -> [Int] {
   lists_with(source[..source.size - 1], key) + if last.has(key) { [source.size - 1] } else { [] }
 }
 
-// Each different key of all the lists, once.
+// Each different key of all the lists, once, in the order in which they first appear.
 pub spec fn Venn.all_keys(self) -> [K] {
+  claim result == distinct(joined(@source))
   claim result.all_distinct(key => key)
   claim every key: K { result.has(key) == @source.any(keys => keys.has(key)) }
 
@@ -592,7 +613,10 @@ pub spec fn Venn.keys_matching(self, query: Query) -> [K] {
   @all_keys().filter(key => query.holds(lists_with(@source, key)))
 }
 
-// The keys without their repeats.
+// The lists, one after another.
+pub spec fn joined<T: Exact>(lists: [List<T>]) -> [T] { lists.flat_map(items => items) }
+
+// The first of each different key, in their order.
 pub spec fn distinct<K: Exact + Equal>(keys: [K]) -> [K] {
   claim result.all_distinct(key => key)
   claim every key in keys { result.has(key) }

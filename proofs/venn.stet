@@ -99,6 +99,10 @@ proof fn count_by_regions<K: Key + Copy + Owned, T: Copy + Owned>(
   )
 }
 
+proof fn distinct_with<K: Exact + Equal>(keys: [K], key: K) {
+  claim distinct(keys + [key]) == distinct(keys) + if distinct(keys).has(key) { [] } else { [key] }
+}
+
 proof fn count_distinct<K: Exact + Equal>(all: [K], keys: [K]) {
   require all.all_distinct(key => key), every key in keys { all.has(key) }
   claim all.count(key => keys.has(key)) == distinct(keys).size
