@@ -81,6 +81,15 @@ pub fn split<K: Key + Copy + Owned, T: Copy + Owned, E>(
     }
   }
 
+  // The item for a key is the first that has it.
+  claim if succeeds {
+    every key: K {
+      if result.item(key) is some(item) {
+        is_first(item, key, joined(lists), joined(result.source))
+      }
+    }
+  }
+
   var sightings = Map<K, Sighting<T>>()
   spec var source = List<List<K>>()
   for list, items in lists {
@@ -88,11 +97,19 @@ pub fn split<K: Key + Copy + Owned, T: Copy + Owned, E>(
     invariant every key, sighting in sightings { key_of(sighting.item) == key }
     invariant agrees(sightings, key => lists_with(source, key))
     invariant sightings.keys() == distinct(joined(source))
+    invariant joined(source).size == joined(lists[..list]).size
+    invariant every key, sighting in sightings {
+      is_first(sighting.item, key, joined(lists[..list]), joined(source))
+    }
 
     spec var keys = List<K>()
     for at, item in items {
       invariant keys == items[..at].map(key_of)
       invariant sightings.keys() == distinct(joined(source) + keys)
+      invariant every key, sighting in sightings {
+        is_first(sighting.item, key, joined(lists[..list]) + items[..at], joined(source) + keys)
+      }
+
       invariant every key, sighting in sightings { key_of(sighting.item) == key }
       invariant agrees(
         sightings,
@@ -615,6 +632,13 @@ pub spec fn Venn.keys_matching(self, query: Query) -> [K] {
 
 // The lists, one after another.
 pub spec fn joined<T: Exact>(lists: [List<T>]) -> [T] { lists.flat_map(items => items) }
+
+// Whether `item` is the first of the items to have this key, where `keys` has each one's key.
+pub spec fn is_first<K: Exact + Equal, T: Exact>(item: T, key: K, items: [T], keys: [K]) -> Bool {
+  keys.find_where(each => each == key) is some(at)
+    and at < items.size
+    and identical(items[at], item)
+}
 
 // The first of each different key, in their order.
 pub spec fn distinct<K: Exact + Equal>(keys: [K]) -> [K] {
