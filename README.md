@@ -73,7 +73,8 @@ recursion, so give a long "or" to one `:any_of` in place of nesting it.
 - Distinct counts, overlaps, containments and `keys_in_at_least` are exactly what the lists
   themselves give, with nothing left out or given twice.
 - A query gives one item for each key that matches and for no other, and that item has that key. It
-  fails exactly when it names a list that doesn't exist.
+  fails exactly when it names a list that doesn't exist, and `NoSuchList` then holds such a list and
+  the number of lists.
 - The item for a key is the first one that has it.
 - Keys, items and regions come in the order in which they first appear, and lists and pairs of lists
   in ascending order.
@@ -83,5 +84,5 @@ recursion, so give a long "or" to one `:any_of` in place of nesting it.
 The proofs are checked for the key types and key functions used in this folder. proved.stet states
 the main rules on a caller's own lists.
 
-These are only tested: what `NoSuchList` holds, and that a key function is called once for each item and has its
+These are only tested: the words of `NoSuchList`, and that a key function is called once for each item and has its
 failure passed on. The tests also compare every call with a slow model, and run millions of items.

@@ -490,6 +490,7 @@ pub fn Venn.items_matching(self, query: Query) -> List<T> fails NoSuchList {
   claim never panics except ["deep recursion"]
   claim terminates
   claim succeeds == query.fits(@list_count)
+  claim if fails problem { problem.is_about(query, @list_count) }
   claim if succeeds {
     identical(result, @keys_matching(query).map(key => @members[key].item))
   }
@@ -518,6 +519,7 @@ pub fn Venn.count_matching(self, query: Query) -> Int fails NoSuchList {
   claim never panics except ["deep recursion"]
   claim terminates
   claim succeeds == query.fits(@list_count)
+  claim if fails problem { problem.is_about(query, @list_count) }
   claim if succeeds { result == @keys_matching(query).size }
 
   query.check(@list_count)
@@ -528,6 +530,7 @@ pub fn Venn.count_matching(self, query: Query) -> Int fails NoSuchList {
 // If an unknown list counted as empty, a slip in "not on the opt-out list" would match everyone.
 fn Query.check(self, list_count: Size) fails NoSuchList {
   claim succeeds == @fits(list_count)
+  claim if fails problem { problem.is_about(self, list_count) }
 
   match self {
     :in_list(list) => if list >= list_count { fail NoSuchList { list, list_count } }
@@ -609,6 +612,21 @@ pub spec fn Query.fits(self, list_count: Int) -> Bool {
     :all_of(parts) | :any_of(parts) => every part in parts { part.fits(list_count) }
     :negated(part) => part.fits(list_count)
   }
+}
+
+// Whether the query names this list anywhere.
+pub spec fn Query.names(self, list: Int) -> Bool {
+  match self {
+    :in_list(named) => named == list
+    :all_of(parts) | :any_of(parts) => any part in parts { part.names(list) }
+    :negated(part) => part.names(list)
+  }
+}
+
+// Whether this holds the true number of lists, and a list that the query names and isn't among
+// them.
+pub spec fn NoSuchList.is_about(self, query: Query, list_count: Int) -> Bool {
+  @list_count == list_count and @list >= list_count and query.names(@list)
 }
 
 // Whether the query is true of a key that's in just these lists.
