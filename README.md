@@ -82,7 +82,8 @@ recursion, so give a long "or" to one `:any_of` in place of nesting it.
   that's nested so deeply that it runs out of stack.
 
 The proofs are checked for the key types and key functions used in this folder. proved.stet states
-the main rules on a caller's own lists.
+the main rules on a caller's own lists of records, with a key function that may give several of them
+one key.
 
 These are only tested: the words of `NoSuchList`, and that a key function is called once for each item and has its
 failure passed on. The tests also compare every call with a slow model, and run millions of items.

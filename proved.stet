@@ -2,78 +2,131 @@
 // This file is only here for its proofs, and users can't import it.
 import ./venn { Query, Venn }
 
-fn split(lists: [List<Text>]) -> Venn<Text, Text> {
-  claim never panics
-  claim terminates
-  claim result.source == lists
-  claim every email: Text {
-    if result.item(email) is some(item) { item == email }
-  }
+pub data Person { email: Text, name: Text }
 
-  venn.split(lists, email => email)
+// Each rule holds whatever this table has, so it can stand for any way of giving people keys.
+pub type Aliases = Map<Person, Text>
+
+// Several different people may have one key, through an alias or through how an address is spelled.
+pub fn Person.key(self, aliases: Aliases) -> Text { aliases.get(self) else @email.lower_ascii() }
+
+// Whether anyone on the list has this key.
+pub spec fn is_on(list: [Person], aliases: Aliases, key: Text) -> Bool {
+  any person in list { person.key(aliases) == key }
 }
 
-// Everyone is in exactly one region, once, and it names exactly the lists that they're on.
-pub proof fn one_region_each(lists: [List<Text>], email: Text) {
-  spec regions = split(lists).regions
+pub fn split(lists: [List<Person>], aliases: Aliases) -> Venn<Text, Person> {
+  claim never panics
+  claim terminates
+  claim result.source == lists.map(list => list.map(person => person.key(aliases)))
+  claim every key: Text {
+    if result.item(key) is some(person) { person.key(aliases) == key }
+  }
 
-  claim regions.count(region => region.keys.has(email)) == Int(lists.any(list => list.has(email)))
-  claim every region in regions { region.keys.all_distinct(key => key) }
+  venn.split(lists, person => person.key(aliases))
+}
+
+// Every key is in exactly one region, once, and it names exactly the lists that have it.
+pub proof fn one_region_each(lists: [List<Person>], aliases: Aliases, key: Text) {
+  spec regions = split(lists, aliases).regions
+
+  claim regions.count(region => region.keys.has(key))
+    == Int(lists.any(list => is_on(list, aliases, key)))
+  claim every region in regions { region.keys.all_distinct(each => each) }
   claim every region in regions {
-    if region.keys.has(email) {
-      every at, list in lists { region.lists.has(at) == list.has(email) }
+    if region.keys.has(key) {
+      every at, list in lists { region.lists.has(at) == is_on(list, aliases, key) }
     }
   }
 
-  venn.one_region_for(split(lists), email)
+  on_source(lists, aliases, key)
+  venn.one_region_for(split(lists, aliases), key)
 }
 
-// Lists with the same people give each of them the same memberships, whatever they repeat.
-pub proof fn repeats_do_not_count(lists: [List<Text>], repeated: [List<Text>], email: Text) {
+// A key's memberships only depend on which lists have it, and not on how many people there do.
+pub proof fn repeats_do_not_count(
+  lists: [List<Person>],
+  repeated: [List<Person>],
+  aliases: Aliases,
+  key: Text,
+) {
   require repeated.size == lists.size
-  require every at, list in lists { repeated[at].has(email) == list.has(email) }
+  require every at, list in lists {
+    is_on(repeated[at], aliases, key) == is_on(list, aliases, key)
+  }
 
-  claim split(repeated).lists_of(email) == split(lists).lists_of(email)
+  claim split(repeated, aliases).lists_of(key) == split(lists, aliases).lists_of(key)
 
-  same_lists(repeated, lists, email)
+  on_source(lists, aliases, key)
+  on_source(repeated, aliases, key)
+  same_lists(split(repeated, aliases).source, split(lists, aliases).source, key)
 }
 
 // Dropping a redundant list loses nobody, and dropping any other list loses somebody.
-pub proof fn dropping_a_list(lists: [List<Text>], dropped: Size) {
+pub proof fn dropping_a_list(lists: [List<Person>], aliases: Aliases, dropped: Size) {
   require dropped < lists.size
 
-  claim split(lists).is_redundant(dropped) == every email in lists[dropped] {
-    any at, list in lists { at != dropped and list.has(email) }
+  claim split(lists, aliases).is_redundant(dropped) == every person in lists[dropped] {
+    any at, list in lists { at != dropped and is_on(list, aliases, person.key(aliases)) }
+  }
+
+  spec source = split(lists, aliases).source
+  prove source[dropped] == lists[dropped].map(person => person.key(aliases))
+  prove every person in lists[dropped] {
+    every at, list in lists {
+      source[at].has(person.key(aliases)) == is_on(list, aliases, person.key(aliases))
+    }
+  } by {
+    on_source(lists, aliases, person.key(aliases))
   }
 }
 
-// Whatever else is asked for, nobody on a list that's ruled out is returned, and nobody is returned
-// twice.
-pub proof fn opting_out_is_honored(lists: [List<Text>], wanted: Query, opted_out: Size) {
+// Whatever else is asked for, nobody is returned whose key is on a list that's ruled out, and no
+// key is returned twice.
+pub proof fn opting_out_is_honored(
+  lists: [List<Person>],
+  aliases: Aliases,
+  wanted: Query,
+  opted_out: Size,
+) {
   require opted_out < lists.size
 
-  claim if split(lists)
-      .items_matching(:all_of([wanted, :negated(:in_list(opted_out))])) returns emails {
-    emails.all_distinct(email => email)
-      and every email in emails { not lists[opted_out].has(email) }
+  spec diagram = split(lists, aliases)
+
+  claim if diagram.items_matching(:all_of([wanted, :negated(:in_list(opted_out))])) returns people {
+    people.all_distinct(person => person.key(aliases))
+      and every person in people { not is_on(lists[opted_out], aliases, person.key(aliases)) }
   }
 
   spec query: Query = :all_of([wanted, :negated(:in_list(opted_out))])
-  prove if split(lists).items_matching(query) returns emails {
-    emails == split(lists).keys_matching(query)
+  prove if diagram.items_matching(query) returns people {
+    people.map(person => person.key(aliases)) == diagram.keys_matching(query)
   }
 
-  prove every email in split(lists).keys_matching(query) {
-    Query.negated(:in_list(opted_out)).holds(venn.lists_with(lists, email))
+  prove every key in diagram.keys_matching(query) { not is_on(lists[opted_out], aliases, key) } by {
+    prove Query.negated(:in_list(opted_out)).holds(venn.lists_with(diagram.source, key))
+    on_source(lists, aliases, key)
   }
 }
 
-proof fn same_lists(first: [List<Text>], second: [List<Text>], email: Text) {
+// The package's claims are about the lists of keys, which have what the lists of people do.
+proof fn on_source(lists: [List<Person>], aliases: Aliases, key: Text) {
+  spec source = split(lists, aliases).source
+
+  claim source.size == lists.size
+  claim every at, list in lists { source[at].has(key) == is_on(list, aliases, key) }
+
+  prove every at, list in lists { source[at].has(key) == is_on(list, aliases, key) } by {
+    prove source[at] == list.map(person => person.key(aliases))
+  }
+}
+
+proof fn same_lists(first: [List<Text>], second: [List<Text>], key: Text) {
   require first.size == second.size
-  require every at, list in second { first[at].has(email) == list.has(email) }
-  claim venn.lists_with(first, email) == venn.lists_with(second, email)
+  require every at, list in second { first[at].has(key) == list.has(key) }
+  claim venn.lists_with(first, key) == venn.lists_with(second, key)
 
   if first.size > 0 {
-    same_lists(first[..first.size - 1], second[..second.size - 1], email)
+    same_lists(first[..first.size - 1], second[..second.size - 1], key)
   }
 }

@@ -684,6 +684,13 @@ pub proof fn one_region_for<K: Key + Copy + Owned, T: Copy + Owned>(venn: Venn<K
   prove every region in venn.regions {
     region.keys.has(key) == (region.lists == lists_with(venn.source, key))
   }
+
+  count_same(
+    venn.regions,
+    region => region.keys.has(key),
+    region => region.lists == lists_with(venn.source, key),
+  )
+  one_with_lists(venn.regions, lists_with(venn.source, key))
 }
 
 // The regions that involve a list add up to its distinct count.

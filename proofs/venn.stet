@@ -240,6 +240,12 @@ proof fn own_key_by_regions<K: Key + Copy + Owned, T: Copy + Owned>(venn: Venn<K
   regions_of_list(venn, list)
 }
 
+proof fn one_with_lists<K: Key + Owned>(regions: [Region<K>], lists: [Int]) {
+  require regions.all_distinct(region => region.lists)
+  claim regions.count(region => region.lists == lists)
+    == Int(regions.any(region => region.lists == lists))
+}
+
 proof fn filter_keeps_distinct<K: Exact + Equal>(keys: [K], test: fn(K) -> Bool) {
   require keys.all_distinct(key => key)
   claim keys.filter(test).all_distinct(key => key)
