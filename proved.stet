@@ -1,6 +1,6 @@
 // What must never go wrong for a user, stated on their own lists and on what the package returns.
 // This file is only here for its proofs, and users can't import it.
-import ./venn { Query, Venn }
+import ./venn { Query, Venn, distinct, joined }
 
 pub data Person { email: Text, name: Text }
 
@@ -13,6 +13,11 @@ pub fn Person.key(self, aliases: Aliases) -> Text { aliases.get(self) else @emai
 // Whether anyone on the list has this key.
 pub spec fn is_on(list: [Person], aliases: Aliases, key: Text) -> Bool {
   any person in list { person.key(aliases) == key }
+}
+
+// The different keys of these people, in the order in which they first appear.
+pub spec fn keys_of(people: [Person], aliases: Aliases) -> [Text] {
+  distinct(people.map(person => person.key(aliases)))
 }
 
 pub fn split(lists: [List<Person>], aliases: Aliases) -> Venn<Text, Person> {
@@ -41,6 +46,21 @@ pub proof fn one_region_each(lists: [List<Person>], aliases: Aliases, key: Text)
 
   on_source(lists, aliases, key)
   venn.one_region_for(split(lists, aliases), key)
+}
+
+// The regions that involve a list add up to its distinct count, where a key counts once however
+// many people have it.
+pub proof fn regions_add_up(lists: [List<Person>], aliases: Aliases, list: Size) {
+  require list < lists.size
+
+  spec diagram = split(lists, aliases)
+
+  claim diagram.distinct_count(list) == keys_of(lists[list], aliases).size
+  claim diagram.regions.sum(region => if region.lists.has(list) { region.keys.size } else { 0 })
+    == keys_of(lists[list], aliases).size
+
+  prove diagram.source[list] == lists[list].map(person => person.key(aliases))
+  venn.regions_add_up(diagram, list)
 }
 
 // A key's memberships only depend on which lists have it, and not on how many people there do.
@@ -79,6 +99,52 @@ pub proof fn dropping_a_list(lists: [List<Person>], aliases: Aliases, dropped: S
   } by {
     on_source(lists, aliases, person.key(aliases))
   }
+}
+
+// An overlap is how many of one list's keys are on the other.
+pub proof fn overlap_by_hand(lists: [List<Person>], aliases: Aliases, first: Size, second: Size) {
+  require first < lists.size, second < lists.size
+
+  spec diagram = split(lists, aliases)
+
+  claim diagram.overlap(first, second)
+    == keys_of(lists[first], aliases).count(key => is_on(lists[second], aliases, key))
+
+  prove diagram.source[first] == lists[first].map(person => person.key(aliases))
+  venn.shared_by_hand(diagram, first, second)
+  prove every key in keys_of(lists[first], aliases) {
+    diagram.source[second].has(key) == is_on(lists[second], aliases, key)
+  } by {
+    on_source(lists, aliases, key)
+  }
+}
+
+// A list is within another exactly when everyone on it has a key that's on the other.
+pub proof fn containment_by_hand(
+  lists: [List<Person>],
+  aliases: Aliases,
+  inner: Size,
+  outer: Size,
+) {
+  require inner < lists.size, outer < lists.size
+
+  spec diagram = split(lists, aliases)
+
+  claim diagram.is_within(inner, outer)
+    == every person in lists[inner] { is_on(lists[outer], aliases, person.key(aliases)) }
+
+  prove diagram.source[inner] == lists[inner].map(person => person.key(aliases))
+  prove diagram.source[outer] == lists[outer].map(person => person.key(aliases))
+}
+
+// A key's lists are counted once each, however many people on them have it.
+pub proof fn at_least_by_hand(lists: [List<Person>], aliases: Aliases, count: Int, key: Text) {
+  spec on = lists.count(list => is_on(list, aliases, key))
+
+  claim split(lists, aliases).keys_in_at_least(count).has(key) == (on > 0 and on >= count)
+
+  on_source(lists, aliases, key)
+  prove split(lists, aliases).source.count(keys => keys.has(key)) == on
 }
 
 // Whatever else is asked for, nobody is returned whose key is on a list that's ruled out, and no

@@ -702,3 +702,17 @@ pub proof fn regions_add_up<K: Key + Copy + Owned, T: Copy + Owned>(venn: Venn<K
   count_by_regions(venn, lists => lists.has(list))
   count_distinct(venn.all_keys(), venn.source[list])
 }
+
+// Two lists share as many keys as there are different keys of the first that the second has.
+pub proof fn shared_by_hand<K: Key + Copy + Owned, T: Copy + Owned>(
+  venn: Venn<K, T>,
+  first: Size,
+  second: Size,
+) {
+  require first < venn.list_count, second < venn.list_count
+  claim venn.shared(first, second)
+    == distinct(venn.source[first]).count(key => venn.source[second].has(key))
+
+  others = venn.source[second]
+  count_distinct_where(venn.all_keys(), venn.source[first], key => others.has(key))
+}

@@ -113,6 +113,16 @@ proof fn count_distinct<K: Exact + Equal>(all: [K], keys: [K]) {
   }
 }
 
+proof fn count_distinct_where<K: Exact + Equal>(all: [K], keys: [K], test: fn(K) -> Bool) {
+  require all.all_distinct(key => key), every key in keys { all.has(key) }
+  claim all.count(key => keys.has(key) and test(key)) == distinct(keys).count(test)
+
+  if keys.last() is some(last) {
+    before = keys[..keys.size - 1]
+    count_distinct_where(all, before, test)
+  }
+}
+
 proof fn shared_by_regions<K: Key + Copy + Owned, T: Copy + Owned>(
   venn: Venn<K, T>,
   first: Size,
