@@ -1,6 +1,6 @@
 // What must never go wrong for a user, stated on their own lists and on what the package returns.
 // This file is only here for its proofs, and users can't import it.
-import ./venn { Query, Venn, distinct, joined }
+import ./venn { Query, Venn, distinct, is_first, joined }
 
 pub data Person { email: Text, name: Text }
 
@@ -26,6 +26,12 @@ pub fn split(lists: [List<Person>], aliases: Aliases) -> Venn<Text, Person> {
   claim result.source == lists.map(list => list.map(person => person.key(aliases)))
   claim every key: Text {
     if result.item(key) is some(person) { person.key(aliases) == key }
+  }
+
+  claim every key: Text {
+    if result.item(key) is some(person) {
+      is_first(person, key, joined(lists), joined(result.source))
+    }
   }
 
   venn.split(lists, person => person.key(aliases))
@@ -147,6 +153,43 @@ pub proof fn at_least_by_hand(lists: [List<Person>], aliases: Aliases, count: In
   prove split(lists, aliases).source.count(keys => keys.has(key)) == on
 }
 
+// A key's item is the first person who has that key, and there's one whenever anybody has it.
+pub proof fn first_person_stands(lists: [List<Person>], aliases: Aliases, key: Text) {
+  spec everyone = joined(lists)
+  spec item = split(lists, aliases).item(key)
+
+  claim if everyone.find_where(person => person.key(aliases) == key) is some(at) {
+    item == everyone[at]
+  } else {
+    item is none
+  }
+
+  joined_keys(lists, aliases)
+}
+
+// A search gives one person for each key that matches, in order of appearance, and as many as it
+// counts.
+pub proof fn search_by_hand(lists: [List<Person>], aliases: Aliases, query: Query) {
+  require query.fits(lists.size)
+
+  spec diagram = split(lists, aliases)
+  spec people = diagram.items_matching(query)
+
+  claim people.map(person => person.key(aliases)) == keys_of(joined(lists), aliases).filter(
+    key => query.holds(
+      venn.lists_with(lists.map(list => list.map(person => person.key(aliases))), key)
+    )
+  )
+  claim every person in people { diagram.item(person.key(aliases)) == person }
+  claim diagram.count_matching(query) == people.size
+
+  joined_keys(lists, aliases)
+  prove people.map(person => person.key(aliases)) == diagram.keys_matching(query)
+  prove every at, person in people { diagram.item(person.key(aliases)) == person } by {
+    prove diagram.item(diagram.keys_matching(query)[at]) == person
+  }
+}
+
 // Whatever else is asked for, nobody is returned whose key is on a list that's ruled out, and no
 // key is returned twice.
 pub proof fn opting_out_is_honored(
@@ -184,6 +227,21 @@ proof fn on_source(lists: [List<Person>], aliases: Aliases, key: Text) {
 
   prove every at, list in lists { source[at].has(key) == is_on(list, aliases, key) } by {
     prove source[at] == list.map(person => person.key(aliases))
+  }
+}
+
+proof fn joined_keys(lists: [List<Person>], aliases: Aliases) {
+  claim joined(split(lists, aliases).source) == joined(lists).map(person => person.key(aliases))
+
+  joined_map(lists, split(lists, aliases).source, person => person.key(aliases))
+}
+
+proof fn joined_map(lists: [List<Person>], source: [List<Text>], key_of: fn(Person) -> Text) {
+  require source == lists.map(items => items.map(key_of))
+  claim joined(source) == joined(lists).map(key_of)
+
+  if lists.size > 0 {
+    joined_map(lists[..lists.size - 1], source[..source.size - 1], key_of)
   }
 }
 
