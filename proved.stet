@@ -218,6 +218,26 @@ pub proof fn opting_out_is_honored(
   }
 }
 
+pub data Row { number: Int?, name: Text }
+pub data NoNumber { name: Text }
+
+pub fn Row.key(self) -> Int fails NoNumber { @number else fail NoNumber { name: @name } }
+
+// With a key function that can fail, no row is ever left out silently, and good lists are never
+// refused.
+pub fn split_rows(lists: [List<Row>]) -> Venn<Int, Row> fails NoNumber {
+  claim never panics
+  claim succeeds == every rows in lists {
+    every row in rows { row.number is not none }
+  }
+
+  claim if succeeds {
+    result.source == lists.map(rows => rows.map(row => row.number else 0))
+  }
+
+  venn.split(lists, row => row.key())
+}
+
 // The package's claims are about the lists of keys, which have what the lists of people do.
 proof fn on_source(lists: [List<Person>], aliases: Aliases, key: Text) {
   spec source = split(lists, aliases).source

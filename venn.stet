@@ -74,7 +74,16 @@ pub fn split<K: Key + Copy + Owned, T: Copy + Owned, E>(
 ) -> Venn<K, T> fails E {
   claim never panics
   claim terminates
-  claim if succeeds { result.source == lists.map(items => items.map(key_of)) }
+
+  // This only says something where the key function can fail, as it can in proved.stet.
+  claim succeeds == every items in lists {
+    every item in items { key_of(item) succeeds }
+  }
+
+  claim if succeeds {
+    result.source == lists.map(items => items.map(item => key_of(item)))
+  }
+
   claim if succeeds {
     every key: K {
       if result.item(key) is some(item) { key_of(item) == key }
@@ -93,7 +102,7 @@ pub fn split<K: Key + Copy + Owned, T: Copy + Owned, E>(
   var sightings = Map<K, Sighting<T>>()
   spec var source = List<List<K>>()
   for list, items in lists {
-    invariant source == lists[..list].map(items => items.map(key_of))
+    invariant source == lists[..list].map(items => items.map(item => key_of(item)))
     invariant every key, sighting in sightings { key_of(sighting.item) == key }
     invariant agrees(sightings, key => lists_with(source, key))
     invariant sightings.keys() == distinct(joined(source))
@@ -104,7 +113,7 @@ pub fn split<K: Key + Copy + Owned, T: Copy + Owned, E>(
 
     spec var keys = List<K>()
     for at, item in items {
-      invariant keys == items[..at].map(key_of)
+      invariant keys == items[..at].map(each => key_of(each))
       invariant sightings.keys() == distinct(joined(source) + keys)
       invariant every key, sighting in sightings {
         is_first(sighting.item, key, joined(lists[..list]) + items[..at], joined(source) + keys)
