@@ -65,7 +65,6 @@ pub proof fn regions_add_up(lists: [List<Person>], aliases: Aliases, list: Size)
   claim diagram.regions.sum(region => if region.lists.has(list) { region.keys.size } else { 0 })
     == keys_of(lists[list], aliases).size
 
-  prove diagram.source[list] == lists[list].map(person => person.key(aliases))
   venn.regions_add_up(diagram, list)
 }
 
@@ -123,6 +122,15 @@ pub proof fn overlap_by_hand(lists: [List<Person>], aliases: Aliases, first: Siz
   } by {
     on_source(lists, aliases, key)
   }
+
+  // Without this, the proof needs a long search.
+  spec others = diagram.source[second]
+  spec people = lists[second]
+  count_same(
+    keys_of(lists[first], aliases),
+    key => others.has(key),
+    key => is_on(people, aliases, key),
+  )
 }
 
 // A list is within another exactly when everyone on it has a key that's on the other.
@@ -139,7 +147,6 @@ pub proof fn containment_by_hand(
   claim diagram.is_within(inner, outer)
     == every person in lists[inner] { is_on(lists[outer], aliases, person.key(aliases)) }
 
-  prove diagram.source[inner] == lists[inner].map(person => person.key(aliases))
   prove diagram.source[outer] == lists[outer].map(person => person.key(aliases))
 }
 

@@ -103,7 +103,11 @@ pub fn split<K: Key + Copy + Owned, T: Copy + Owned, E>(
   spec var source = List<List<K>>()
   for list, items in lists {
     invariant source == lists[..list].map(items => items.map(item => key_of(item)))
+
+    // Each sighting holds an item that has its key.
     invariant every key, sighting in sightings { key_of(sighting.item) == key }
+
+    // It also names exactly those of the lists read so far that have the key.
     invariant agrees(sightings, key => lists_with(source, key))
     invariant sightings.keys() == distinct(joined(source))
     invariant joined(source).size == joined(lists[..list]).size
@@ -127,7 +131,6 @@ pub fn split<K: Key + Copy + Owned, T: Copy + Owned, E>(
 
       key = key_of(item)
       proof distinct_with(joined(source) + keys, key)
-      prove joined(source) + keys + [key] == joined(source) + (keys + [key])
       spec keys = keys + [key]
       note_sighting(edit sightings, key, item, list)
     }
@@ -316,8 +319,7 @@ pub fn Venn.distinct_count(self, list: Size) -> Int {
 
   proof indexed_sum(@regions, list, region => region.keys.size)
   proof regions_add_up(self, list)
-  proof count_by_regions(self, lists => lists.has(list))
-  prove @involving[list].sum(at => @regions[at].keys.size) <= @members.size
+  proof distinct_count_fits(self, list)
   @involving[list].sum(at => @regions[at].keys.size)
 }
 

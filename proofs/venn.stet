@@ -136,6 +136,15 @@ proof fn shared_by_regions<K: Key + Copy + Owned, T: Copy + Owned>(
   count_by_regions(venn, lists => lists.has(first) and lists.has(second))
 }
 
+// A list has at most all of the keys, so adding up its regions can't overflow.
+proof fn distinct_count_fits<K: Key + Copy + Owned, T: Copy + Owned>(venn: Venn<K, T>, list: Size) {
+  require list < venn.list_count
+  claim venn.involving[list].sum(at => venn.regions[at].keys.size) <= venn.members.size
+
+  indexed_sum(venn.regions, list, region => region.keys.size)
+  count_by_regions(venn, lists => lists.has(list))
+}
+
 // An overlap that's partly added up is at most the number of keys, so it can't overflow.
 proof fn partial_overlap_fits<K: Key + Copy + Owned, T: Copy + Owned>(
   venn: Venn<K, T>,
