@@ -33,8 +33,22 @@ fn measure(list_count: Size, size: Size, people: Size) {
   }
 }
 
+// The proofs leave out running out of stack, so this tries a query that's nested very deeply.
+fn ask_deep_query(depth: Size) {
+  Console.print("a query that's nested {depth} deep")
+  var query: Query = :in_list(0)
+  for _ in 0..depth / 2 { query = :all_of([:negated(query)]) }
+
+  // There's an even number of "not"s, so they cancel out.
+  diagram = venn.split([[1, 2], [2, 3]], number => number)
+  if diagram.items_matching(query) != [1, 2] or diagram.count_matching(query) != 2 {
+    panic("the deep query's answer is wrong")
+  }
+}
+
 fn main() {
   measure(9, 1_000_000, 3_000_000)
   measure(300, 10_000, 30_000)  // Everyone has a region of their own, in about 85 lists.
   measure(20_000, 50, 500_000)
+  ask_deep_query(10_000)
 }
