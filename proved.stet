@@ -1,6 +1,6 @@
 // What must never go wrong for a user, stated on their own lists and on what the package returns.
 // This file is only here for its proofs, and users can't import it.
-import ./venn { Query, Venn, distinct, is_first, joined }
+import ./venn { NoSuchList, Query, Venn, distinct, is_first, joined }
 
 pub data Person { email: Text, name: Text }
 
@@ -223,6 +223,46 @@ pub proof fn opting_out_is_honored(
     prove Query.negated(:in_list(opted_out)).holds(venn.lists_with(diagram.source, key))
     on_source(lists, aliases, key)
   }
+}
+
+// Any question may be asked about any lists that exist. A call's own `never panics` takes its
+// `require` as given, so only this would notice a `require` that asked for more.
+pub fn ask_everything(
+  lists: [List<Person>],
+  aliases: Aliases,
+  first: Size,
+  second: Size,
+  key: Text,
+  count: Int,
+) {
+  require first < lists.size, second < lists.size
+
+  claim never panics
+
+  diagram = split(lists, aliases)
+  _ = diagram.key_count()
+  _ = diagram.lists_of(key)
+  _ = diagram.item(key)
+  _ = diagram.distinct_count(first)
+  _ = diagram.overlap(first, second)
+  _ = diagram.overlaps_with(first)
+  _ = diagram.overlaps()
+  _ = diagram.is_within(first, second)
+  _ = diagram.containments()
+  _ = diagram.is_redundant(first)
+  _ = diagram.redundant_lists()
+  _ = diagram.keys_in_at_least(count)
+  for region in diagram.regions { _ = region.involves(first) }
+}
+
+// The same goes for any query, as long as it fits on the stack.
+pub fn ask_any_query(lists: [List<Person>], aliases: Aliases, query: Query) fails NoSuchList {
+  claim never panics except ["deep recursion"]
+  claim succeeds == query.fits(lists.size)
+
+  diagram = split(lists, aliases)
+  _ = diagram.items_matching(query)
+  _ = diagram.count_matching(query)
 }
 
 pub data Row { number: Int?, name: Text }
