@@ -15,10 +15,13 @@
 5. A list is called redundant exactly when it has nobody of its own, so dropping it loses nobody.
 6. An overlap, a containment or a search gives the answer that checking the lists by hand would, with
    nobody left out and nobody given twice.
+7. A question about lists that exist gets an answer, and one about a list that doesn't exist never
+   gets one from a `Venn`.
 
 ## Other rules
 - A query that names a list that doesn't exist is refused whole, even if that part of it couldn't
   change the answer, and even if the lists are empty.
+- If a query names several lists that don't exist, `NoSuchList` holds the first that's written.
 - A region says that it doesn't involve a list that doesn't exist, since it doesn't know how many
   lists there are.
 - `keys_in_at_least` gives every key for a count of 1 or less.

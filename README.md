@@ -78,12 +78,31 @@ recursion, so give a long "or" to one `:any_of` in place of nesting it.
 - The item for a key is the first one that has it.
 - Keys, items and regions come in the order in which they first appear, and lists and pairs of lists
   in ascending order.
-- Every call ends, and none panics if the positions that it's given exist. The exception is a query
-  that's nested so deeply that it runs out of stack.
+- `split` fails exactly when the key function fails for some item.
+- Every call ends, and none panics if the positions that it's given exist, unless a query is nested
+  so deeply that it runs out of stack.
 
-The proofs are checked for the key types and key functions used in this folder. proved.stet states
-the main rules on a caller's own lists of records, with a key function that may give several of them
-one key.
+proved.stet states the main rules on a caller's own lists of records, several of which may share a
+key.
 
-These are only tested: the words of `NoSuchList`, and that a key function is called once for each item and has its
-failure passed on. The tests also compare every call with a slow model, and run millions of items.
+### Where the proofs stop
+- They're checked for this folder's types and key functions. Every call is covered for records with
+  Text keys, where the key is the address in lower case or comes from any table of aliases. `split`
+  is also covered for Int keys, with a key function that can fail. To have a rule proved for your own
+  types, put a claim on your function that calls the package.
+- They don't cover running out of memory, or a key function that panics, never ends or has effects.
+- They say nothing about how long a call takes.
+- `stet add` counts the package's indexes and sums as guards that could panic. Those stay in the
+  built code, and it's the proof above that says that they never fail.
+
+### What's checked at run time
+A position that doesn't exist is caught on every call that takes one, as described above. The tests
+try each place where one can be passed.
+
+### What's only tested
+- The words of `NoSuchList`, and which list it names if a query has several that don't exist.
+- That the key function is called once for each item, in order, and that `split` passes on the first
+  of its failures.
+- That a query nested 10,000 deep fits on the stack of a native program's `main`.
+
+The tests also compare every call with a slow model, and run millions of items.
