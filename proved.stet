@@ -115,7 +115,6 @@ pub proof fn overlap_by_hand(lists: [List<Person>], aliases: Aliases, first: Siz
   claim diagram.overlap(first, second)
     == keys_of(lists[first], aliases).count(key => is_on(lists[second], aliases, key))
 
-  prove diagram.source[first] == lists[first].map(person => person.key(aliases))
   venn.shared_by_hand(diagram, first, second)
   prove every key in keys_of(lists[first], aliases) {
     diagram.source[second].has(key) == is_on(lists[second], aliases, key)

@@ -109,6 +109,8 @@ pub fn split<K: Key + Copy + Owned, T: Copy + Owned, E>(
 
     // It also names exactly those of the lists read so far that have the key.
     invariant agrees(sightings, key => lists_with(source, key))
+
+    // The keys are in the order in which they first appeared, each with its first item.
     invariant sightings.keys() == distinct(joined(source))
     invariant joined(source).size == joined(lists[..list]).size
     invariant every key, sighting in sightings {
