@@ -40,6 +40,12 @@ test "the first item with a key stands for it" {
   expect venn.lists_of("ann@example.org") == [1, 2]
 }
 
+test "a key can be looked up by a piece of a longer text" {
+  venn = of_words(["ann bob", "bob"])
+  line = " bob\n"
+  expect venn.lists_of(line.trim()) == [0, 1] and venn.item(line.trim()) == "bob"
+}
+
 data NotANumber { word: Text }
 
 test "the key function's failure is passed on" {
