@@ -289,7 +289,7 @@ pub fn Venn.key_count(self) -> Size {
 }
 
 // Returns the lists that have this key, in ascending order. There are none for an unknown key.
-pub fn Venn.lists_of(self, key: read K) -> [Size] {
+pub fn Venn.lists_of(self, key: K) -> [Size] {
   from self
 
   claim never panics
@@ -301,7 +301,7 @@ pub fn Venn.lists_of(self, key: read K) -> [Size] {
 }
 
 // Returns the first item that had this key.
-pub fn Venn.item(self, key: read K) -> read T? {
+pub fn Venn.item(self, key: K) -> read T? {
   from self
 
   claim never panics
