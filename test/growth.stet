@@ -1,4 +1,5 @@
 // Checks that a question with a short answer stays quick when there are very many lists.
+import random
 import venn
 
 const list_count = 100_000
@@ -20,10 +21,43 @@ fn expect_quick<R: Owned, E>(title: Str, split_time: Duration, work: fn() -> R f
   panic("{title} took over 20 times as long as split, which took {split_time.ms()} ms")
 }
 
-fn main() {
-  lists = List.filled_by(list_count, list => List.filled(1, list))
+// In each of these, a list shares keys with only a few others.
+type Shape = apart | twins | chain | scattered
+
+fn lists_of_shape(shape: Shape) -> List<List<Int>> {
+  var rng = random.new(1)
+  List.filled_by(list_count, list => match shape {
+    :apart => [list]
+    :twins => [list / 2]
+    :chain => [list, list + 1]
+    :scattered => List.filled_by(1 + rng.below(4), _ => rng.below(2 * list_count))
+  })
+}
+
+// With `is_key_shared`, one more key is in every list, as the address of their moderator might be.
+fn check(shape: Shape, is_key_shared: Bool) {
+  Console.print("{shape}{if is_key_shared { ", and a key in every list" } else { "" }}")
+  lists = lists_of_shape(shape).map(keys => if is_key_shared { [-1] + keys } else { keys })
   split_time = time_of(() => venn.split(lists, number => number))
   diagram = venn.split(lists, number => number)
-  expect_quick("overlaps", split_time, () => diagram.overlaps())
+
+  // If every pair of lists overlaps, the answer itself is too long.
+  if not is_key_shared {
+    expect_quick("overlaps", split_time, () => diagram.overlaps())
+  }
+
   expect_quick("containments", split_time, () => diagram.containments())
+  expect_quick("redundant_lists", split_time, () => diagram.redundant_lists())
+  expect_quick("keys_in_at_least", split_time, () => diagram.keys_in_at_least(2))
+  expect_quick("overlaps_with", split_time, () => diagram.overlaps_with(0))
+  expect_quick("a question about each list", split_time, () => List.filled_by(list_count, list => {
+    (diagram.distinct_count(list), diagram.overlap(list, 0), diagram.is_within(list, 0))
+  }))
+}
+
+fn main() {
+  for shape in Shape.all {
+    check(shape, is_key_shared: false)
+    check(shape, is_key_shared: true)
+  }
 }
