@@ -443,18 +443,78 @@ pub fn Venn.containments(self) -> List<Containment> {
 
   var containments = List<Containment>()
   for inner in 0..@list_count {
-    counts = @overlaps_with(inner)
-    for outer, count in counts {
-      invariant @has_containments_before(containments, inner, outer)
+    outers = @lists_covering(inner)
+    for done, outer in outers {
+      invariant @has_containments_before(containments, inner, outers.get(done) else @list_count)
 
-      proof within_by_counts(self, inner, outer)
-      if outer != inner and count == counts[inner] {
-        containments.push(Containment { inner, outer })
-      }
+      if outer != inner { containments.push(Containment { inner, outer }) }
     }
   }
 
   containments
+}
+
+// Returns the lists that have every key of `inner`, which are those that all its regions involve.
+fn Venn.lists_covering(self, inner: Size) -> List<Size> {
+  require inner < @list_count
+
+  claim is_ascending(result)
+  claim every outer in result { outer < @list_count }
+  claim every outer in 0..@list_count { result.has(outer) == @covers(outer, inner) }
+
+  // Starting with the fewest lists keeps this quick when some key is in nearly all of them.
+  narrowest = @involving[inner].min_by(at => @regions[at].lists.size)
+  var outers = if narrowest is some(at) {
+    copy @regions[at].lists
+  } else {
+    List.filled_by(@list_count, list => Size(list))
+  }
+
+  for done, at in @involving[inner] {
+    invariant is_ascending(outers)
+    invariant every outer in outers { outer < @list_count }
+    invariant every outer in 0..@list_count {
+      if @covers(outer, inner) { outers.has(outer) }
+    }
+
+    invariant every outer in outers {
+      every each in @involving[inner][..done] { @regions[each].lists.has(outer) }
+    }
+
+    proof regions_of_list(self, inner)
+    outers = @regions[at].involved_among(outers)
+  }
+
+  proof regions_of_list(self, inner)
+  outers
+}
+
+// Returns those of the lists that this region involves.
+fn Region.involved_among(self, lists: [Size]) -> List<Size> {
+  proved require is_ascending(lists)
+
+  claim result == lists.filter(list => @lists.has(list))
+  claim is_ascending(result)
+
+  // A search costs as much as a few dozen steps of the walk below.
+  if lists.size < @lists.size / 32 { return lists.filter(list => @involves(list)) }
+
+  var involved = List<Size>(), at = 0
+  for done, list in lists {
+    invariant involved == lists[..done].filter(each => @lists.has(each))
+    invariant 0 <= at <= @lists.size
+    invariant if at > 0 and done < lists.size { @lists[at - 1] < lists[done] }
+
+    while at < @lists.size and @lists[at] < list {
+      invariant if at > 0 { @lists[at - 1] < list }
+
+      at += 1
+    }
+
+    if @lists.get(at) == list { involved.push(list) }
+  }
+
+  involved
 }
 
 // Returns whether the list has no key of its own, so that dropping it alone would lose no key.

@@ -210,28 +210,6 @@ proof fn within_by_regions<K: Key + Copy + Owned, T: Copy + Owned>(
   regions_of_list(venn, inner)
 }
 
-proof fn count_both<K: Exact>(keys: [K], f: fn(K) -> Bool, g: fn(K) -> Bool) {
-  claim keys.count(key => f(key) and g(key)) <= keys.count(f)
-  claim (keys.count(key => f(key) and g(key)) == keys.count(f)) == every key in keys {
-    if f(key) { g(key) }
-  }
-}
-
-proof fn within_by_counts<K: Key + Copy + Owned, T: Copy + Owned>(
-  venn: Venn<K, T>,
-  inner: Size,
-  outer: Size,
-) {
-  require inner < venn.list_count, outer < venn.list_count
-  claim (venn.shared(inner, outer) == venn.shared(inner, inner)) == venn.covers(outer, inner)
-
-  count_both(
-    venn.all_keys(),
-    key => lists_with(venn.source, key).has(inner),
-    key => lists_with(venn.source, key).has(outer),
-  )
-}
-
 // `pairs` is the answer of `containments`, up to but not including (inner, outer).
 spec fn Venn.has_containments_before(self, pairs: [Containment], inner: Int, outer: Int) -> Bool {
   (every pair in pairs {

@@ -83,7 +83,7 @@ test "overlaps are the keys that two lists share" (lists: List<List<Item>>) {
   expect diagram.overlaps() == expected
 }
 
-test "a list is within those that have all of its keys" (lists: List<List<Item>>) {
+fn check_containments(lists: [List<Item>]) {
   diagram = split(lists)
   var expected = List<Containment>()
   for inner, list in lists {
@@ -95,6 +95,16 @@ test "a list is within those that have all of its keys" (lists: List<List<Item>>
   }
 
   expect diagram.containments() == expected
+}
+
+test "a list is within those that have all of its keys" (lists: List<List<Item>>) {
+  check_containments(lists)
+}
+
+// The package searches a region that has far more lists than another, and walks the rest.
+test "that's so when one key is in very many lists" (before: List<Item>, after: List<Item>) {
+  common: List<Item> = [Item { id: 0, tag: 0 }]
+  check_containments([before + common] + List.filled(100, common) + [after, before + after])
 }
 
 test "a list is redundant exactly when dropping it loses no key" (lists: List<List<Item>>) {
