@@ -350,8 +350,26 @@ pub fn Venn.overlaps_with(self, list: Size) -> List<Int> {
   claim every other in 0..@list_count { result[other] == @shared(list, other) }
 
   var counts = List.filled(@list_count, 0)
+  _ = @count_overlaps(list, edit counts)
+  counts
+}
+
+// Fills in the list's overlap with each list, and returns those where it isn't 0, in ascending
+// order. It doesn't visit the others, so a caller that reuses `counts` only pays for real overlaps.
+fn Venn.count_overlaps(self, list: Size, edit counts: List<Int>) -> List<Size> {
+  require list < @list_count
+  proved require counts.size == @list_count and every count in counts { count == 0 }
+
+  claim counts.size == @list_count
+  claim every other in 0..@list_count { counts[other] == @shared(list, other) }
+  claim is_ascending(result)
+  claim every other in result { other < @list_count }
+  claim every other in 0..@list_count { result.has(other) == (counts[other] != 0) }
+
+  var overlapping = List<Size>()
   for done, at in @involving[list] {
     invariant counts.size == @list_count
+    invariant are_counted(overlapping, counts)
     invariant every other in 0..@list_count {
       counts[other] == @involving[list][..done].sum(each => keys_in(@regions[each], other))
     }
@@ -360,6 +378,7 @@ pub fn Venn.overlaps_with(self, list: Size) -> List<Int> {
     spec before = counts
     for added, other in region.lists {
       invariant counts.size == @list_count
+      invariant are_counted(overlapping, counts)
       invariant every each in 0..@list_count {
         counts[each]
           == before[each] + if region.lists[..added].has(each) { region.keys.size } else { 0 }
@@ -369,6 +388,7 @@ pub fn Venn.overlaps_with(self, list: Size) -> List<Int> {
       prove not region.lists[..added].has(other)
       prove counts[other] + region.keys.size
         == @involving[list][..done + 1].sum(each => keys_in(@regions[each], other))
+      if counts[other] == 0 { overlapping.push(other) }
       counts[other] += region.keys.size
     }
   }
@@ -377,7 +397,8 @@ pub fn Venn.overlaps_with(self, list: Size) -> List<Int> {
     shared_by_regions(self, list, other)
   }
 
-  counts
+  overlapping.sort()
+  overlapping
 }
 
 // Returns each pair of lists that share a key, in ascending order.
@@ -399,15 +420,29 @@ pub fn Venn.overlaps(self) -> List<Overlap> {
   claim result.all_distinct(pair => (pair.first, pair.second))
   claim pairs_ascend(result, pair => (pair.first, pair.second))
 
-  var overlaps = List<Overlap>()
+  var overlaps = List<Overlap>(), counts = List.filled(@list_count, 0)
   for first in 0..@list_count {
-    counts = @overlaps_with(first)
-    for second in first + 1..@list_count {
-      invariant @has_overlaps_before(overlaps, first, second)
+    invariant @has_overlaps_before(overlaps, first, 0)
+    invariant counts.size == @list_count and every count in counts { count == 0 }
 
-      if counts[second] > 0 {
+    overlapping = @count_overlaps(first, edit counts)
+    for done, second in overlapping {
+      invariant @has_overlaps_before(overlaps, first, overlapping.get(done) else @list_count)
+      invariant counts.size == @list_count
+      invariant every other in 0..@list_count {
+        counts[other]
+          == if other < (overlapping.get(done) else @list_count) {
+            0
+          } else {
+            @shared(first, other)
+          }
+      }
+
+      if first < second {
         overlaps.push(Overlap { first, second, count: counts[second] })
       }
+
+      counts[second] = 0
     }
   }
 

@@ -159,6 +159,13 @@ proof fn partial_overlap_fits<K: Key + Copy + Owned, T: Copy + Owned>(
   shared_by_regions(venn, first, second)
 }
 
+// `lists` has each position whose count is more than 0, once.
+spec fn are_counted(lists: [Int], counts: [Int]) -> Bool {
+  lists.all_distinct(list => list)
+    and (every list in lists { 0 <= list < counts.size })
+    and every list, count in counts { count >= 0 and lists.has(list) == (count > 0) }
+}
+
 // `pairs` is the answer of `overlaps`, up to but not including (first, second).
 spec fn Venn.has_overlaps_before(self, pairs: [Overlap], first: Int, second: Int) -> Bool {
   (every pair in pairs {
