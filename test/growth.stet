@@ -1,6 +1,6 @@
 // Checks that a question with a short answer stays quick when there are very many lists.
 import random
-import venn
+import venn { Query }
 
 const list_count = 100_000
 
@@ -53,6 +53,11 @@ fn check(shape: Shape, is_key_shared: Bool) {
   expect_quick("a question about each list", split_time, () => List.filled_by(list_count, list => {
     (diagram.distinct_count(list), diagram.overlap(list, 0), diagram.is_within(list, 0))
   }))
+
+  // This is how README.md says to find who'd be lost by dropping the first two lists.
+  kept = List.filled_by(list_count - 2, at => Query.in_list(at + 2))
+  lost: Query = :negated(:any_of(kept))
+  expect_quick("who'd be lost", split_time, () => diagram.items_matching(lost))
 }
 
 fn main() {
