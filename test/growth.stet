@@ -34,6 +34,22 @@ fn lists_of_shape(shape: Shape) -> List<List<Int>> {
   })
 }
 
+// Each way to join many lists with just "or" or just "and": with or without a "not" on each, and
+// side by side or in nested groups.
+fn long_queries() -> List<Query> {
+  lists = List.filled_by(list_count, list => Query.in_list(list))
+  var queries = List<Query>()
+  for parts in [lists, lists.map(part => Query.negated(part))] {
+    queries.push(:any_of(parts))
+    queries.push(:all_of(parts))
+    queries.push(:any_of(parts.chunks(2).map(pair => Query.any_of(pair))))
+    queries.push(:all_of(parts.chunks(2).map(pair => Query.all_of(pair))))
+    queries.push(:all_of(parts.chunks(2).map(pair => Query.negated(:any_of(pair)))))
+  }
+
+  queries
+}
+
 // With `is_key_shared`, one more key is in every list, as the address of their moderator might be.
 fn check(shape: Shape, is_key_shared: Bool) {
   Console.print("{shape}{if is_key_shared { ", and a key in every list" } else { "" }}")
@@ -58,6 +74,10 @@ fn check(shape: Shape, is_key_shared: Bool) {
   kept = List.filled_by(list_count - 2, at => Query.in_list(at + 2))
   lost: Query = :negated(:any_of(kept))
   expect_quick("who'd be lost", split_time, () => diagram.items_matching(lost))
+  for at, query in long_queries() {
+    expect_quick("the items of query {at}", split_time, () => diagram.items_matching(query))
+    expect_quick("the count of query {at}", split_time, () => diagram.count_matching(query))
+  }
 }
 
 fn main() {
