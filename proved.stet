@@ -191,9 +191,7 @@ pub proof fn search_by_hand(lists: [List<Person>], aliases: Aliases, query: Quer
 
   joined_keys(lists, aliases)
   prove people.map(person => person.key(aliases)) == diagram.keys_matching(query)
-  prove every at, person in people { diagram.item(person.key(aliases)) == person } by {
-    prove diagram.item(diagram.keys_matching(query)[at]) == person
-  }
+  prove every at, person in people { diagram.item(diagram.keys_matching(query)[at]) == person }
 }
 
 // Whatever else is asked for, nobody is returned whose key is on a list that's ruled out, and no

@@ -604,7 +604,8 @@ pub fn Venn.items_matching(self, query: Query) -> List<T> fails NoSuchList {
   }
 
   query.check(@list_count)
-  is_chosen = @regions.map(region => region.matches(query))
+  filter = query.to_filter()
+  is_chosen = @regions.map(region => region.passes(filter))
   var items = List<T>()
   spec var done = 0
   for _, member in @members {
@@ -631,8 +632,9 @@ pub fn Venn.count_matching(self, query: Query) -> Int fails NoSuchList {
   claim if succeeds { result == @keys_matching(query).size }
 
   query.check(@list_count)
+  filter = query.to_filter()
   proof count_by_regions(self, lists => query.holds(lists))
-  @regions.sum(region => if region.matches(query) { region.keys.size } else { 0 })
+  @regions.sum(region => if region.passes(filter) { region.keys.size } else { 0 })
 }
 
 // If an unknown list counted as empty, a slip in "not on the opt-out list" would match everyone.
@@ -647,15 +649,63 @@ fn Query.check(self, list_count: Size) fails NoSuchList {
   }
 }
 
-fn Region.matches(self, query: Query) -> Bool {
-  claim result == query.holds(@lists)
+// A query with the lists of each long "or" or "and" gathered into sets, so that a region needn't be
+// tested against them one by one. A key passes if it's in any list of `inside`, or is missing from
+// any list of `outside`, or fails any filter of `failing`.
+type Filter { inside: Set<Size> = Set(), outside: Set<Size> = Set(), failing: List<Filter> = [] }
+
+fn Query.to_filter(self) -> Filter {
+  claim every lists: List<Size> { result.holds(lists) == @holds(lists) }
+
+  var filter = Filter {}
+  filter.allow(self, true)
+  filter
+}
+
+// Also lets through the keys for which the query has this answer.
+fn Filter.allow(edit self, query: Query, answer: Bool) {
+  claim every lists: List<Size> {
+    @holds(lists) == ((old self).holds(lists) or query.holds(lists) == answer)
+  }
 
   match query {
-    :in_list(list) => @involves(list)
-    :all_of(parts) => parts.all(part => @matches(part))
-    :any_of(parts) => parts.any(part => @matches(part))
-    :negated(part) => not @matches(part)
+    :in_list(list) => if answer { @inside.add(list) } else { @outside.add(list) }
+    :negated(part) => @allow(part, not answer)
+
+    // One part is enough to make an "or" true, or an "and" false.
+    :any_of(parts) if answer => @allow_each(parts, true)
+    :all_of(parts) if not answer => @allow_each(parts, false)
+
+    // Otherwise no part may have the opposite answer.
+    :any_of(parts) | :all_of(parts) => {
+      var opposite = Filter {}
+      opposite.allow_each(parts, not answer)
+      @failing.push(opposite)
+    }
   }
+}
+
+fn Filter.allow_each(edit self, parts: [Query], answer: Bool) {
+  claim every lists: List<Size> {
+    @holds(lists) == ((old self).holds(lists) or parts.any(part => part.holds(lists) == answer))
+  }
+
+  for part in parts { @allow(part, answer) }
+}
+
+fn Region.passes(self, filter: Filter) -> Bool {
+  claim result == filter.holds(@lists)
+
+  is_inside = if filter.inside.size < @lists.size {
+    filter.inside.any(list => @involves(list))
+  } else {
+    @lists.any(list => filter.inside.has(list))
+  }
+
+  // `outside` has no repeats, so that search ends once it has used up the region's lists.
+  is_inside
+    or filter.outside.any(list => not @involves(list))
+    or filter.failing.any(other => not @passes(other))
 }
 
 // The claims above are written in terms of these definitions, which are never compiled.

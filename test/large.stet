@@ -44,6 +44,13 @@ fn ask_deep_query(depth: Size) {
   if diagram.items_matching(query) != [1, 2] or diagram.count_matching(query) != 2 {
     panic("the deep query's answer is wrong")
   }
+
+  // Taking turns between "and" and "or" uses the most stack, since no two levels can be merged.
+  query = :in_list(0)
+  for _ in 0..depth / 2 { query = :all_of([:any_of([query])]) }
+  if diagram.items_matching(query) != [1, 2] or diagram.count_matching(query) != 2 {
+    panic("the alternating query's answer is wrong")
+  }
 }
 
 fn main() {
