@@ -222,6 +222,34 @@ pub proof fn opting_out_is_honored(
   }
 }
 
+// Asking who's on none of the lists that would be kept gives everyone that dropping the others
+// would lose, and nobody else.
+pub proof fn dropping_several(
+  lists: [List<Person>],
+  aliases: Aliases,
+  kept: List<Size>,
+  query: Query,
+  key: Text,
+) {
+  require every list in kept { list < lists.size }
+  require query is :negated(:any_of(parts)) and parts == kept.map(list => Query.in_list(list))
+
+  spec diagram = split(lists, aliases)
+
+  claim diagram.items_matching(query) returns lost
+    and is_on(lost, aliases, key)
+      == (lists.any(list => is_on(list, aliases, key))
+        and not kept.any(list => is_on(lists[list], aliases, key)))
+
+  on_source(lists, aliases, key)
+  none_of_lists(query, kept, lists.size, venn.lists_with(diagram.source, key))
+  prove every list in kept {
+    venn.lists_with(diagram.source, key).has(list) == is_on(lists[list], aliases, key)
+  }
+
+  found_by_search(lists, aliases, query, key)
+}
+
 // Any question may be asked about any lists that exist. A call's own `never panics` takes its
 // `require` as given, so only this would notice a `require` that asked for more.
 pub fn ask_everything(
@@ -291,6 +319,35 @@ proof fn on_source(lists: [List<Person>], aliases: Aliases, key: Text) {
 
   prove every at, list in lists { source[at].has(key) == is_on(list, aliases, key) } by {
     prove source[at] == list.map(person => person.key(aliases))
+  }
+}
+
+proof fn none_of_lists(query: Query, named: List<Size>, list_count: Int, on: [Int]) {
+  require every list in named { list < list_count }
+  require query is :negated(:any_of(parts)) and parts == named.map(list => Query.in_list(list))
+  claim query.fits(list_count)
+  claim query.holds(on) == not named.any(list => on.has(list))
+
+  if query is :negated(either) and either is :any_of(parts) {
+    prove every at, part in parts {
+      part.fits(list_count) and part.holds(on) == on.has(named[at])
+    }
+
+    prove either.fits(list_count)
+    prove either.holds(on) == named.any(list => on.has(list))
+  }
+}
+
+proof fn found_by_search(lists: [List<Person>], aliases: Aliases, query: Query, key: Text) {
+  require query.fits(lists.size)
+
+  spec diagram = split(lists, aliases)
+
+  claim diagram.items_matching(query) returns people
+    and is_on(people, aliases, key) == diagram.keys_matching(query).has(key)
+
+  prove if diagram.items_matching(query) returns people {
+    people.map(person => person.key(aliases)) == diagram.keys_matching(query)
   }
 }
 
