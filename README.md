@@ -60,9 +60,13 @@ A query is `:in_list(list)`, `:all_of([…])` for "and", `:any_of([…])` for "o
   another of a `Venn`'s calls panics, as a bad index does.
 
 The number of lists has no limit, and `split` takes time in proportion to the number of items: about
-5 seconds for nine lists of a million addresses each. `overlaps()` and `containments()` look at
-every pair of lists, which took 0.4 seconds for 20,000 short ones. Queries are worked out by
-recursion, so give a long "or" to one `:any_of` in place of nesting it.
+5 seconds and 1.5 GB for nine lists of a million addresses each. `overlaps()` and `containments()`
+skip the pairs of lists that share no key.
+
+An "or" or an "and" of many lists, with or without a "not" on each, takes little longer than a short
+one. But an "or" of many "and"s, or an "and" of many "or"s, may try each of them on each region,
+which took 0.3 seconds for 100 of them and 300,000 regions. Queries are worked out by recursion, so
+give a long "or" to one `:any_of` in place of nesting it.
 
 ## What's proved
 - Every key is in exactly one region, once, and that region names exactly the lists that have it. No
@@ -75,6 +79,8 @@ recursion, so give a long "or" to one `:any_of` in place of nesting it.
 - A query gives one item for each key that matches and for no other, and that item has that key. It
   fails exactly when it names a list that doesn't exist, and `NoSuchList` then holds such a list and
   the number of lists.
+- Asking for `:negated(:any_of([…]))` of the lists that you'd keep gives everyone that dropping the
+  others would lose, and nobody else.
 - The item for a key is the first one that has it.
 - Keys, items and regions come in the order in which they first appear, and lists and pairs of lists
   in ascending order.
@@ -104,5 +110,7 @@ try each place where one can be passed.
 - That the key function is called once for each item, in order, and that `split` passes on the first
   of its failures.
 - That a query nested 10,000 deep fits on the stack of a native program's `main`.
+- That on 100,000 lists, the reports and long queries that test/growth.stet tries each take no more
+  than 20 times as long as `split`.
 
 The tests also compare every call with a slow model, and run millions of items.
