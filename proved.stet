@@ -327,15 +327,6 @@ proof fn none_of_lists(query: Query, named: List<Size>, list_count: Int, on: [In
   require query is :negated(:any_of(parts)) and parts == named.map(list => Query.in_list(list))
   claim query.fits(list_count)
   claim query.holds(on) == not named.any(list => on.has(list))
-
-  if query is :negated(either) and either is :any_of(parts) {
-    prove every at, part in parts {
-      part.fits(list_count) and part.holds(on) == on.has(named[at])
-    }
-
-    prove either.fits(list_count)
-    prove either.holds(on) == named.any(list => on.has(list))
-  }
 }
 
 proof fn found_by_search(lists: [List<Person>], aliases: Aliases, query: Query, key: Text) {

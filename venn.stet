@@ -506,8 +506,6 @@ fn Venn.lists_covering(self, inner: Size) -> List<Size> {
   }
 
   for done, at in @involving[inner] {
-    invariant is_ascending(outers)
-    invariant every outer in outers { outer < @list_count }
     invariant every outer in 0..@list_count {
       if @covers(outer, inner) { outers.has(outer) }
     }
@@ -536,7 +534,6 @@ fn Region.involved_among(self, lists: [Size]) -> List<Size> {
 
   var involved = List<Size>(), at = 0
   for done, list in lists {
-    invariant involved == lists[..done].filter(each => @lists.has(each))
     invariant 0 <= at <= @lists.size
     invariant if at > 0 and done < lists.size { @lists[at - 1] < lists[done] }
 
