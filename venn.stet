@@ -5,7 +5,7 @@
 
 pub module
 
-part proofs/venn
+part plan, proofs/venn
 
 // The keys that are in all of `lists`, and in no other list.
 pub type Region<K: Key + Owned> {
@@ -57,7 +57,7 @@ pub data Containment { inner: Size, outer: Size }
 // "not". An empty `all_of` matches every key, and an empty `any_of` matches none.
 pub type Query = in_list(Size) | all_of(List<Query>) | any_of(List<Query>) | negated(Query)
 
-// A query named a list that wasn't among those that were split.
+// A query or a request for a plan named a list that wasn't among those that were split.
 pub data NoSuchList { list: Size, list_count: Size }
 
 NoSuchList is Shown {
@@ -640,10 +640,14 @@ fn Query.check(self, list_count: Size) fails NoSuchList {
   claim if fails problem { problem.is_about(self, list_count) }
 
   match self {
-    :in_list(list) => if list >= list_count { fail NoSuchList { list, list_count } }
+    :in_list(list) => check_exists(list, list_count)
     :all_of(parts) | :any_of(parts) => for part in parts { part.check(list_count) }
     :negated(part) => part.check(list_count)
   }
+}
+
+fn check_exists(list: Size, list_count: Size) fails NoSuchList {
+  if list >= list_count { fail NoSuchList { list, list_count } }
 }
 
 // A query with the lists of each long "or" or "and" gathered into sets, so that a region needn't be

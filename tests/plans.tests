@@ -1,0 +1,117 @@
+// The cases that plans were asked for with, and the corners around them.
+import venn { Aim, CandidateIsReference, Kept, NoSuchList, Plan, PlanRequest, Query, Venn }
+
+// Splits lists that are written as words, each of which is its own key.
+fn of_words(lists: [Str]) -> Venn<Text, Text> {
+  venn.split(lists.map(list => list.words().map(word => Text(word))), word => word)
+}
+
+fn demo_lists() -> Venn<Text, Text> {
+  of_words([
+    "ann bob cy dee eve",  // 0 staff
+    "bob cy dee cy",       // 1 engineering
+    "eve fay",             // 2 design
+    "cy dee",              // 3 on_call
+    "ann bob",             // 4 managers
+    "ann eve fay gus",     // 5 social
+    "hal ida jo",          // 6 customers
+    "ida dee kit",         // 7 beta
+    "jo lee",              // 8 opted_out
+  ])
+}
+
+fn up_to(count: Size) -> List<Size> { List.filled_by(count, at => at) }
+
+fn kept(list: Size, keys: Str) -> Kept<Text> {
+  Kept { list, keys: keys.words().map(word => Text(word)) }
+}
+
+fn retired_lists(plan: Plan<Text>) -> List<Size> { plan.retired.map(each => each.list) }
+
+test "in my order, each candidate goes if that's safe after those before it" {
+  plan = demo_lists().plan(PlanRequest { candidates: up_to(8), references: [8], aim: :in_my_order })
+  expect retired_lists(plan) == [0, 1, 2]
+  expect plan.kept
+    == [kept(3, "cy"), kept(4, "bob"), kept(5, "eve fay gus"), kept(6, "hal jo"), kept(7, "kit")]
+}
+
+test "only those who matter keep a list" {
+  plan = demo_lists().plan(PlanRequest {
+    candidates: [7, 6],
+    references: [8],
+    who_matters: :all_of([:in_list(6), :negated(:in_list(8))]),
+    aim: :in_my_order,
+  })
+
+  expect retired_lists(plan) == [7]
+  expect plan.kept == [kept(6, "hal ida")]
+}
+
+test "a reference reaches nobody, though it still makes a list redundant" {
+  diagram = of_words(["a b", "a", "b"])
+  request = PlanRequest { candidates: [0], references: [2], aim: each(Aim.all) }
+  expect diagram.plan(request) == Plan { retired: [], kept: [kept(0, "b")] }
+  expect diagram.is_redundant(0)
+
+  plan = diagram.plan(PlanRequest { ..request, who_matters: :negated(:in_list(2)) })
+  expect retired_lists(plan) == [0] and plan.kept.is_empty()
+}
+
+test "a list that's named twice counts at its first place" {
+  diagram = of_words(["a a b", "b a", ""])
+  aim = each(Aim.all)
+  plan = diagram.plan(PlanRequest { candidates: [1, 2, 1, 0], aim })
+  expect retired_lists(plan) == [1, 2] and plan.kept == [kept(0, "a b")]
+  expect diagram.plan(PlanRequest { candidates: [1, 2, 0, 1], aim }) == plan
+}
+
+test "with no lists and no candidates, the plan is empty" {
+  expect of_words([]).plan(PlanRequest { candidates: [], aim: each(Aim.all) })
+    == Plan { retired: [], kept: [] }
+}
+
+test "a kept list's keys are in the order in which they first appear in any list" {
+  request = PlanRequest { candidates: [2], references: [0, 1], aim: each(Aim.all) }
+  expect of_words(["a b c", "b", "d c b a"]).plan(request).kept == [kept(2, "a b c d")]
+}
+
+// Pairs of lists that hold just one key, and then thirty lists that each hold a key of their own.
+fn pairs_and_loners(pair_count: Size) -> Venn<Text, Text> {
+  pairs = List.filled_by(2 * pair_count, list => ["pair{list / 2}"].list())
+  venn.split(pairs + List.filled_by(30, list => ["loner{list}"].list()), word => word)
+}
+
+test "in my order has no limit" {
+  count = each(10, 11)
+  diagram = pairs_and_loners(count)
+  plan = diagram.plan(PlanRequest { candidates: up_to(diagram.list_count), aim: :in_my_order })
+  expect retired_lists(plan) == up_to(count).map(pair => Size(2 * pair))
+}
+
+test "a list that doesn't exist is refused, wherever it's named" {
+  aim = each(Aim.all)
+  request = each(
+    PlanRequest { candidates: [9], references: [8], aim },
+    PlanRequest { candidates: [0], references: [8, 9], aim },
+    PlanRequest { candidates: [], who_matters: :negated(:in_list(9)), aim },
+    // It comes before a list that's both a candidate and a reference.
+    PlanRequest { candidates: [8, 9], references: [8], aim },
+    PlanRequest { candidates: [8], references: [8], who_matters: :in_list(9), aim },
+    // Of several, it's the first.
+    PlanRequest { candidates: [9, 12], references: [10], who_matters: :in_list(11), aim },
+    PlanRequest { candidates: [], references: [9], who_matters: :in_list(11), aim },
+  )
+
+  expect demo_lists().plan(request) fails NoSuchList { list: 9, list_count: 9 }
+}
+
+test "a list can't be both a candidate and a reference" {
+  aim = each(Aim.all)
+  request = each(
+    PlanRequest { candidates: [8], references: [8], aim },
+    PlanRequest { candidates: [0, 8, 7], references: [7, 8], aim },
+  )
+
+  expect demo_lists().plan(request) fails CandidateIsReference { list: 8 }
+  expect "{CandidateIsReference { list: 8 }}" == "list 8 is both a candidate and a reference"
+}
