@@ -16,9 +16,17 @@ pub data PlanRequest {
 }
 
 // Each candidate is either retired or kept, and both come in ascending order.
-pub data Plan<K: Owned> { retired: List<Retired>, kept: List<Kept<K>> }
+pub data Plan<K: Owned, T: Owned> {
+  retired: List<Retired>,
+  kept: List<Kept<K>>,
+  let_go: List<T>,  // The first item for each key that was on a live list, and no longer is.
+}
 
-pub data Retired { list: Size }
+// Each different key of a retired list counts towards the first live list that still has it, or
+// else as let go. `remaining` is in ascending order, and leaves out the lists that get no keys.
+pub data Retired { list: Size, remaining: List<Share>, let_go: Int }
+
+pub data Share { list: Size, count: Int }
 
 // A candidate that stays, and the needed keys that it alone still reaches.
 pub data Kept<K: Owned> { list: Size, keys: List<K> }
@@ -31,7 +39,7 @@ CandidateIsReference is Shown {
 }
 
 // Returns a safe plan that meets the request's aim.
-pub fn Venn.plan(self, request: PlanRequest) -> Plan<K> fails NoSuchList | CandidateIsReference {
+pub fn Venn.plan(self, request: PlanRequest) -> Plan<K, T> fails NoSuchList | CandidateIsReference {
   for list in request.candidates { check_exists(list, @list_count) }
   for list in request.references { check_exists(list, @list_count) }
   request.who_matters.check(@list_count)
@@ -50,9 +58,13 @@ pub fn Venn.plan(self, request: PlanRequest) -> Plan<K> fails NoSuchList | Candi
   }
 
   gone = references.union(retired)
+  heirs = @regions.map(region => region.first_list(gone))
   Plan {
-    retired: retired.keys().sorted().map(list => Retired { list }),
+    retired: retired.keys().sorted().map(list => @share_out(list, heirs)),
     kept: @keys_reached_alone(candidates.difference(retired).keys().sorted(), matters, gone),
+    let_go: @items_where(region => {
+      region.first_list(references) is not none and region.first_list(gone) is none
+    }),
   }
 }
 
@@ -68,6 +80,18 @@ fn Venn.needs(self, matters: [Bool], references: Set<Size>) -> List<List<Size>> 
   needs
 }
 
+// Counts where a retired list's keys remain. `heirs` has each region's first live list.
+fn Venn.share_out(self, list: Size, heirs: [Size?]) -> Retired {
+  var counts = Map<Size, Int>(), let_go = 0
+  for at in @involving[list] {
+    count = @regions[at].keys.size
+    if heirs[at] is some(heir) { counts.get_or_insert(heir, 0) += count } else { let_go += count }
+  }
+
+  remaining = counts.map((heir, count) => Share { list: heir, count })
+  Retired { list, remaining: remaining.sorted_by(share => share.list), let_go }
+}
+
 // Gives each of `lists` the keys that matter, and that no other list has unless it's `gone`.
 fn Venn.keys_reached_alone(self, lists: [Size], matters: [Bool], gone: Set<Size>) -> List<Kept<K>> {
   only_lists = @regions.map(region => region.only_list(gone))
@@ -81,8 +105,13 @@ fn Venn.keys_reached_alone(self, lists: [Size], matters: [Bool], gone: Set<Size>
   lists.map(list => Kept { list, keys: reached[list] })
 }
 
+// Returns the lowest-numbered list of this region that isn't gone.
+fn Region.first_list(self, gone: Set<Size>) -> Size? {
+  @lists.first_where(list => not gone.has(list))
+}
+
 // Returns the one list of this region that isn't gone, unless there are several or none.
 fn Region.only_list(self, gone: Set<Size>) -> Size? {
-  first = try @lists.first_where(list => not gone.has(list))
+  first = try @first_list(gone)
   if @lists.all(list => list == first or gone.has(list)) { first } else { none }
 }

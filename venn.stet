@@ -602,14 +602,24 @@ pub fn Venn.items_matching(self, query: Query) -> List<T> fails NoSuchList {
 
   query.check(@list_count)
   filter = query.to_filter()
-  is_chosen = @regions.map(region => region.passes(filter))
+  @items_where(region => region.passes(filter))
+}
+
+// Returns the first item for each key whose region passes the test.
+fn Venn.items_where(self, test: fn(Region<K>) -> Bool) -> List<T> {
+  claim identical(
+    result,
+    @all_keys().filter(key => test(@regions[@members[key].region])).map(key => @members[key].item),
+  )
+
+  is_chosen = @regions.map(test)
   var items = List<T>()
   spec var done = 0
   for _, member in @members {
     invariant identical(
       items,
       @all_keys()[..done]
-        .filter(key => query.holds(lists_with(@source, key)))
+        .filter(key => test(@regions[@members[key].region]))
         .map(key => @members[key].item),
     )
 

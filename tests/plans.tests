@@ -1,5 +1,7 @@
 // The cases that plans were asked for with, and the corners around them.
-import venn { Aim, CandidateIsReference, Kept, NoSuchList, Plan, PlanRequest, Query, Venn }
+import venn {
+  Aim, CandidateIsReference, Kept, NoSuchList, Plan, PlanRequest, Query, Retired, Share, Venn,
+}
 
 // Splits lists that are written as words, each of which is its own key.
 fn of_words(lists: [Str]) -> Venn<Text, Text> {
@@ -26,11 +28,18 @@ fn kept(list: Size, keys: Str) -> Kept<Text> {
   Kept { list, keys: keys.words().map(word => Text(word)) }
 }
 
-fn retired_lists(plan: Plan<Text>) -> List<Size> { plan.retired.map(each => each.list) }
+// Each of `remaining` is a list, and how many keys it takes.
+fn retired(list: Size, remaining: [(Size, Int)], let_go: Int = 0) -> Retired {
+  Retired { list, remaining: remaining.map(((heir, count)) => Share { list: heir, count }), let_go }
+}
+
+fn retired_lists(plan: Plan<Text, Text>) -> List<Size> { plan.retired.map(each => each.list) }
 
 test "in my order, each candidate goes if that's safe after those before it" {
   plan = demo_lists().plan(PlanRequest { candidates: up_to(8), references: [8], aim: :in_my_order })
-  expect retired_lists(plan) == [0, 1, 2]
+  expect plan.let_go.is_empty()
+  expect plan.retired
+    == [retired(0, [(3, 2), (4, 2), (5, 1)]), retired(1, [(3, 2), (4, 1)]), retired(2, [(5, 2)])]
   expect plan.kept
     == [kept(3, "cy"), kept(4, "bob"), kept(5, "eve fay gus"), kept(6, "hal jo"), kept(7, "kit")]
 }
@@ -43,36 +52,52 @@ test "only those who matter keep a list" {
     aim: :in_my_order,
   })
 
-  expect retired_lists(plan) == [7]
-  expect plan.kept == [kept(6, "hal ida")]
+  expect plan.retired == [retired(7, [(0, 1), (6, 1)], let_go: 1)]
+  expect plan.kept == [kept(6, "hal ida")] and plan.let_go == ["kit"]
 }
 
 test "a reference reaches nobody, though it still makes a list redundant" {
   diagram = of_words(["a b", "a", "b"])
   request = PlanRequest { candidates: [0], references: [2], aim: each(Aim.all) }
-  expect diagram.plan(request) == Plan { retired: [], kept: [kept(0, "b")] }
+  expect diagram.plan(request) == Plan<Text, Text> { retired: [], kept: [kept(0, "b")], let_go: [] }
   expect diagram.is_redundant(0)
 
   plan = diagram.plan(PlanRequest { ..request, who_matters: :negated(:in_list(2)) })
-  expect retired_lists(plan) == [0] and plan.kept.is_empty()
+  expect plan == Plan { retired: [retired(0, [(1, 1)], let_go: 1)], kept: [], let_go: ["b"] }
 }
 
 test "a list that's named twice counts at its first place" {
   diagram = of_words(["a a b", "b a", ""])
   aim = each(Aim.all)
   plan = diagram.plan(PlanRequest { candidates: [1, 2, 1, 0], aim })
-  expect retired_lists(plan) == [1, 2] and plan.kept == [kept(0, "a b")]
+  expect plan.retired == [retired(1, [(0, 2)]), retired(2, [])]
+  expect plan.kept == [kept(0, "a b")] and plan.let_go.is_empty()
   expect diagram.plan(PlanRequest { candidates: [1, 2, 0, 1], aim }) == plan
 }
 
 test "with no lists and no candidates, the plan is empty" {
   expect of_words([]).plan(PlanRequest { candidates: [], aim: each(Aim.all) })
-    == Plan { retired: [], kept: [] }
+    == Plan { retired: [], kept: [], let_go: [] }
 }
 
 test "a kept list's keys are in the order in which they first appear in any list" {
   request = PlanRequest { candidates: [2], references: [0, 1], aim: each(Aim.all) }
   expect of_words(["a b c", "b", "d c b a"]).plan(request).kept == [kept(2, "a b c d")]
+}
+
+test "someone who's let go is given as the item that a search gives, even from a reference" {
+  lists: List<List<Text>> = [["Ann", "Bob"], ["cy", "ann"], ["ANN"]]
+  diagram = venn.split(lists, word => word.lower_ascii())
+  plan = diagram.plan(PlanRequest {
+    candidates: [2, 1],
+    references: [0],
+    who_matters: :any_of([]),
+    aim: each(Aim.all),
+  })
+
+  // Bob was never on a live list, so he isn't let go.
+  expect plan.let_go == ["Ann", "cy"]
+  expect plan.retired == [retired(1, [], let_go: 2), retired(2, [], let_go: 1)]
 }
 
 // Pairs of lists that hold just one key, and then thirty lists that each hold a key of their own.
