@@ -4,7 +4,9 @@ part of venn
 
 import ./choose
 
-pub type Aim = in_my_order
+// `in_my_order` takes each candidate in turn, and retires it if that's safe. `as_many_as_possible`
+// retires as many as any safe plan does, and breaks a tie by retiring the earlier candidate.
+pub type Aim = in_my_order | as_many_as_possible
 
 // A key is needed if it matches `who_matters` and is on a live list, which is one that's neither a
 // reference nor retired. A plan is safe if every needed key is still on a live list afterwards.
@@ -38,8 +40,12 @@ CandidateIsReference is Shown {
   fn text(self) -> Text { "list {@list} is both a candidate and a reference" }
 }
 
+// The aim was `as_many_as_possible`, and `count` candidates were contested, which is more than 20.
+pub type TooManyContested = choose.TooManyContested
+
 // Returns a safe plan that meets the request's aim.
-pub fn Venn.plan(self, request: PlanRequest) -> Plan<K, T> fails NoSuchList | CandidateIsReference {
+pub fn Venn.plan(self, request: PlanRequest) -> Plan<K, T>
+    fails NoSuchList | CandidateIsReference | TooManyContested {
   for list in request.candidates { check_exists(list, @list_count) }
   for list in request.references { check_exists(list, @list_count) }
   request.who_matters.check(@list_count)
@@ -55,6 +61,7 @@ pub fn Venn.plan(self, request: PlanRequest) -> Plan<K, T> fails NoSuchList | Ca
   needs = @needs(matters, references)
   retired = match request.aim {
     :in_my_order => choose.in_order(candidates, needs)
+    :as_many_as_possible => choose.as_many_as_possible(candidates, needs)
   }
 
   gone = references.union(retired)

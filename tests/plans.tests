@@ -1,6 +1,7 @@
 // The cases that plans were asked for with, and the corners around them.
 import venn {
-  Aim, CandidateIsReference, Kept, NoSuchList, Plan, PlanRequest, Query, Retired, Share, Venn,
+  Aim, CandidateIsReference, Kept, NoSuchList, Plan, PlanRequest, Query, Retired, Share,
+  TooManyContested, Venn,
 }
 
 // Splits lists that are written as words, each of which is its own key.
@@ -42,6 +43,27 @@ test "in my order, each candidate goes if that's safe after those before it" {
     == [retired(0, [(3, 2), (4, 2), (5, 1)]), retired(1, [(3, 2), (4, 1)]), retired(2, [(5, 2)])]
   expect plan.kept
     == [kept(3, "cy"), kept(4, "bob"), kept(5, "eve fay gus"), kept(6, "hal jo"), kept(7, "kit")]
+}
+
+test "as many as possible can go further, by keeping an earlier candidate" {
+  request = PlanRequest { candidates: up_to(8), references: [8], aim: :as_many_as_possible }
+  plan = demo_lists().plan(request)
+  expect plan.let_go.is_empty()
+  expect plan.retired == [
+    retired(0, [(1, 3), (5, 2)]),
+    retired(2, [(5, 2)]),
+    retired(3, [(1, 2)]),
+    retired(4, [(1, 1), (5, 1)]),
+  ]
+
+  expect plan.kept
+    == [kept(1, "bob cy"), kept(5, "ann eve fay gus"), kept(6, "hal jo"), kept(7, "kit")]
+}
+
+test "a tie goes to the plan that retires the earlier candidate" {
+  candidates = up_to(8).reversed()
+  plan = demo_lists().plan(PlanRequest { candidates, references: [8], aim: :as_many_as_possible })
+  expect retired_lists(plan) == [1, 2, 3, 4]
 }
 
 test "only those who matter keep a list" {
@@ -106,11 +128,56 @@ fn pairs_and_loners(pair_count: Size) -> Venn<Text, Text> {
   venn.split(pairs + List.filled_by(30, list => ["loner{list}"].list()), word => word)
 }
 
-test "in my order has no limit" {
-  count = each(10, 11)
-  diagram = pairs_and_loners(count)
-  plan = diagram.plan(PlanRequest { candidates: up_to(diagram.list_count), aim: :in_my_order })
-  expect retired_lists(plan) == up_to(count).map(pair => Size(2 * pair))
+test "twenty contested candidates are within the limit, however many others there are" {
+  plan = pairs_and_loners(10).plan(PlanRequest { candidates: up_to(50), aim: each(Aim.all) })
+  expect retired_lists(plan) == [0, 2, 4, 6, 8, 10, 12, 14, 16, 18]
+}
+
+test "only as many as possible has a limit" {
+  diagram = pairs_and_loners(11)
+  request = PlanRequest { candidates: up_to(52), aim: :in_my_order }
+  expect retired_lists(diagram.plan(request)) == [0, 2, 4, 6, 8, 10, 12, 14, 16, 18, 20]
+  expect diagram.plan(PlanRequest { ..request, aim: :as_many_as_possible }) fails TooManyContested {
+    count: 22,
+  }
+}
+
+test "a candidate isn't contested over a key that's safe anyway, or that doesn't matter" {
+  // Lists 0 to 20 share a key with list 21, which also has one of its own.
+  diagram = of_words(List.filled(21, "a") + ["a b"])
+  request = each(
+    PlanRequest { candidates: up_to(22), aim: :as_many_as_possible },
+    PlanRequest { candidates: up_to(21), aim: :as_many_as_possible },
+    PlanRequest {
+      candidates: up_to(21),
+      references: [21],
+      who_matters: :negated(:in_list(21)),
+      aim: :as_many_as_possible,
+    },
+  )
+
+  expect retired_lists(diagram.plan(request)) == up_to(21)
+}
+
+fn outcome(diagram: Venn<Text, Text>, request: PlanRequest) -> Text {
+  _ = diagram.plan(request) catch e {
+    return match e {
+      NoSuchList(missing) => "missing {missing.list}"
+      CandidateIsReference(both) => "both {both.list}"
+      TooManyContested(many) => "{many}"
+    }
+  }
+
+  "planned"
+}
+
+test "a caller can tell the three failures apart, and the limit comes last" {
+  diagram = of_words(List.filled(22, "a"))
+  request = PlanRequest { candidates: up_to(21), references: [21], aim: :as_many_as_possible }
+  expect outcome(diagram, request)
+    == "21 candidates are contested, and the most that can be searched is 20"
+  expect outcome(diagram, PlanRequest { ..request, candidates: up_to(22) }) == "both 21"
+  expect outcome(diagram, PlanRequest { ..request, who_matters: :in_list(22) }) == "missing 22"
 }
 
 test "a list that doesn't exist is refused, wherever it's named" {
