@@ -1,5 +1,9 @@
 // Compares the package with a slow model that searches the lists themselves, and has no regions.
-import venn { Containment, NoSuchList, Overlap, Query, Venn }
+import random
+import venn {
+  Aim, CandidateIsReference, Containment, Kept, NoSuchList, Overlap, Plan, PlanRequest, Query,
+  Retired, Share, TooManyContested, Venn,
+}
 
 // There are few ids, so that generated lists often share them. The tag tells apart items that have
 // the same id.
@@ -180,4 +184,147 @@ fn check_query(lists: [List<Item>], query: Query) {
 test "a query gives what set operations on the lists give" (lists: List<List<Item>>, query: Query) {
   check_query(lists, query)
   if not lists.is_empty() { check_query(lists, renumbered(query, lists.size)) }
+}
+
+// The live lists that have this id, once the `retired` ones are gone.
+fn live_lists(lists: [List<Item>], request: PlanRequest, retired: [Size], id: Int) -> List<Size> {
+  lists_of(lists, id).filter(at => not request.references.has(at) and not retired.has(at))
+}
+
+fn needed_ids(lists: [List<Item>], request: PlanRequest) -> List<Int> {
+  matching = ids_matching(lists, request.who_matters)
+  firsts(lists)
+    .map(item => Int(item.id))
+    .filter(id => matching.has(id) and not live_lists(lists, request, [], id).is_empty())
+}
+
+// Each way to retire some of the candidates. Of any two, the one that comes first retires the
+// earliest candidate on which they differ.
+fn choices(candidates: [Size]) -> List<List<Size>> {
+  first = candidates.first() else return [[]]
+  rest = choices(candidates[1..])
+  rest.map(choice => [first] + choice) + rest
+}
+
+fn lists_to_retire(lists: [List<Item>], request: PlanRequest) -> List<Size> {
+  needed = needed_ids(lists, request)
+  var candidates = List<Size>(), best = List<Size>()
+  for list in request.candidates { candidates.push_unique(list) }
+  match request.aim {
+    :in_my_order => for list in candidates {
+      if needed.all(id => live_lists(lists, request, best + [list], id).size > 0) {
+        best.push(list)
+      }
+    }
+    :as_many_as_possible => for choice in choices(candidates) {
+      if choice.size > best.size
+          and needed.all(id => live_lists(lists, request, choice, id).size > 0) {
+        best = choice
+      }
+    }
+  }
+
+  best
+}
+
+fn model_plan(lists: [List<Item>], request: PlanRequest) -> Plan<Int, Item> {
+  retired = lists_to_retire(lists, request)
+  kept = positions(lists).filter(at => request.candidates.has(at) and not retired.has(at))
+  Plan {
+    retired: retired.sorted().map(list => {
+      heirs = firsts([lists[list]]).map(item => live_lists(lists, request, retired, item.id).min())
+      shares =
+        positions(lists).map(at => Share { list: at, count: heirs.count(heir => heir == at) })
+      Retired {
+        list,
+        remaining: shares.filter(share => share.count > 0),
+        let_go: heirs.count(heir => heir is none),
+      }
+    }),
+    kept: kept.map(list => Kept {
+      list,
+      keys: needed_ids(lists, request)
+        .filter(id => live_lists(lists, request, retired, id) == [list]),
+    }),
+    let_go: firsts(lists).filter(item => {
+      not live_lists(lists, request, [], item.id).is_empty()
+        and live_lists(lists, request, retired, item.id).is_empty()
+    }),
+  }
+}
+
+fn check_plan(lists: [List<Item>], request: PlanRequest) {
+  diagram = split(lists)
+  named = request.candidates + request.references + named_lists(request.who_matters)
+  if named.first_where(at => at >= lists.size) is some(list) {
+    expect diagram.plan(request) fails NoSuchList { list, list_count: lists.size }
+  } else if request.candidates.first_where(at => request.references.has(at)) is some(list) {
+    expect diagram.plan(request) fails CandidateIsReference { list }
+  } else {
+    expect diagram.plan(request) == model_plan(lists, request)
+  }
+}
+
+// The model tries every choice of candidates, so there are few lists.
+type FewLists = List<List<Item>> where it.size <= 8
+
+test "a plan is the one that trying every choice gives" (lists: FewLists, request: PlanRequest) {
+  check_plan(lists, request)
+  if lists.is_empty() { return }
+
+  candidates = request.candidates.map(at => Size(at % lists.size))
+  references = request.references.map(at => Size(at % lists.size))
+  who_matters = renumbered(request.who_matters, lists.size)
+  check_plan(lists, PlanRequest { candidates, references, who_matters, aim: request.aim })
+  check_plan(lists, PlanRequest {
+    candidates,
+    references: references.filter(at => not candidates.has(at)),
+    who_matters,
+    aim: request.aim,
+  })
+}
+
+// Generated lists seldom make the choice hard. Here each id is on a few lists, and most lists are
+// candidates, so many are contested.
+fn tangle(seed: u64, aim: Aim) -> (List<List<Item>>, PlanRequest) {
+  var rng = random.new(seed), lists = List.filled(9, List<Item>())
+  for id in 0..12 {
+    for tag in 0..2 + rng.below(3) { lists[rng.below(9)].push(Item { id, tag: u8(tag) }) }
+  }
+
+  var order = positions(lists)
+  rng.shuffle(edit order)
+  (
+    lists,
+    PlanRequest {
+      candidates: order[..7 + rng.below(2)],
+      references: order[8..8 + rng.below(2)],
+      who_matters: if rng.below(2) == 0 { :all_of([]) } else { :negated(:in_list(rng.below(9))) },
+      aim,
+    },
+  )
+}
+
+test "that's so when the lists are tangled" (seed: u64, aim: Aim) {
+  (lists, request) = tangle(seed, aim)
+  check_plan(lists, request)
+}
+
+test "a refusal gives the number of contested candidates" (seed: u64) {
+  (lists, request) = tangle(seed, :as_many_as_possible)
+  needed = needed_ids(lists, request)
+  free = request.candidates.filter(list => {
+    needed.all(id => not live_lists(lists, request, [list], id).is_empty())
+  })
+
+  contested = free.count(list => needed.any(id => {
+    has_id(lists[list], id) and live_lists(lists, request, [], id).all(at => free.has(at))
+  }))
+
+  // These 21 more share a key of their own, so they're all contested.
+  ids = lists.map(list => list.map(item => Int(item.id))) + List.filled(21, [-1].list())
+  candidates = request.candidates + List.filled_by(21, at => Size(lists.size + at))
+  expect venn
+    .split(ids, id => id)
+    .plan(PlanRequest { ..request, candidates }) fails TooManyContested { count: contested + 21 }
 }
