@@ -1,6 +1,6 @@
 // Checks that a question with a short answer stays quick when there are very many lists.
 import random
-import venn { Query }
+import venn { PlanRequest, Query }
 
 const list_count = 100_000
 
@@ -70,13 +70,30 @@ fn check(shape: Shape, is_key_shared: Bool) {
     (diagram.distinct_count(list), diagram.overlap(list, 0), diagram.is_within(list, 0))
   }))
 
-  // This is how README.md says to find who'd be lost by dropping the first two lists.
+  // This finds who'd be lost by dropping the first two lists.
   kept = List.filled_by(list_count - 2, at => Query.in_list(at + 2))
   lost: Query = :negated(:any_of(kept))
   expect_quick("who'd be lost", split_time, () => diagram.items_matching(lost))
   for at, query in long_queries() {
     expect_quick("the items of query {at}", split_time, () => diagram.items_matching(query))
     expect_quick("the count of query {at}", split_time, () => diagram.count_matching(query))
+  }
+
+  everything = List.filled_by(list_count, list => Size(list))
+  requests = [
+    PlanRequest { candidates: everything, aim: :in_my_order },
+    PlanRequest { candidates: everything.reversed(), who_matters: lost, aim: :in_my_order },
+    PlanRequest {
+      candidates: everything[list_count / 2..],
+      references: everything[..list_count / 2],
+      aim: :in_my_order,
+    },
+    // Only the first two lists can be contested over those who'd be lost without them.
+    PlanRequest { candidates: everything, who_matters: lost, aim: :as_many_as_possible },
+  ]
+
+  for at, request in requests {
+    expect_quick("plan {at}", split_time, () => diagram.plan(request))
   }
 }
 
