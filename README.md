@@ -1,11 +1,12 @@
 # venn
 Splits the items of many lists into regions, by exactly which lists contain them. From those it
-answers who is on which list, how lists overlap, and whether any list adds nobody new.
+answers who is on which list, how lists overlap, whether any list adds nobody new, and which lists
+can be retired together.
 
 Add it to your project with `stet add PATH/TO/THIS/FOLDER team/venn`, and then:
 
 ```stet
-import team/venn
+import team/venn { PlanRequest }
 
 data Person { email: Text }
 
@@ -26,6 +27,11 @@ fn main() {
   for person in diagram.items_matching(:all_of([:in_list(0), :negated(:in_list(2))])) {
     Console.print(person.email)  // ann@x.org, and then bob@x.org
   }
+
+  // Nothing is sent to opted_out, so it's a reference, and being on it doesn't count as being reached.
+  plan = diagram.plan(PlanRequest { candidates: [0, 1], references: [2], aim: :in_my_order })
+  Console.print("{plan.retired.map(retired => retired.list)}")  // [1]
+  Console.print("{plan.kept[0].keys.join(" ")}")  // ann@x.org bob@x.org cy@x.org
 }
 ```
 
@@ -45,19 +51,21 @@ demo/main.stet reports on nine mailing lists, and shows how to give them names.
 | `is_redundant(list)`, `redundant_lists()` | Whether a list has no key of its own, or every such list. |
 | `keys_in_at_least(n)` | The keys that are in `n` lists or more. |
 | `items_matching(query)`, `count_matching(query)` | One item for each key that matches, or how many there are. |
+| `plan(request)` | A `Plan` of the lists that can be retired together. See below. |
 
 A query is `:in_list(list)`, `:all_of([…])` for "and", `:any_of([…])` for "or" or `:negated(…)` for
 "not", nested as you like. "Not" means the keys of the other lists that were given.
 
-- **Drop one redundant list at a time,** and then split again. Two lists with the same keys are both
-  redundant. To see who you'd lose by dropping several, ask for `:negated(:any_of([…]))` of those
-  that you'd keep.
+- **To drop several lists, ask for a plan.** Dropping all the redundant ones can lose people, since
+  two lists with the same keys are both redundant.
 - An empty list is redundant, and is within every list.
 - If several items have the same key, the first stands for it, whichever list you ask about.
 - Keys, items and regions come in the order in which they first appear. Lists and pairs of lists
   come in ascending order.
 - A query that names a list that doesn't exist fails with `NoSuchList`. Passing such a position to
-  another of a `Venn`'s calls panics, as a bad index does.
+  another of a `Venn`'s calls panics, as a bad index does, except that `plan` fails as a query does.
+- `region.involves` just says no to a list that doesn't exist, so `not region.involves(list)` with a
+  wrong position picks everyone.
 
 The number of lists has no limit, and `split` takes time in proportion to the number of items: about
 5 seconds and 1.5 GB for nine lists of a million addresses each. `overlaps()` and `containments()`
@@ -67,6 +75,42 @@ An "or" or an "and" of many lists, with or without a "not" on each, takes little
 one. But an "or" of many "and"s, or an "and" of many "or"s, may try each of them on each region,
 which took 0.3 seconds for 100 of them and 300,000 regions. Queries are worked out by recursion, so
 give a long "or" to one `:any_of` in place of nesting it.
+
+## Planning which lists to retire
+A `PlanRequest` has:
+
+| Field | What it is |
+|-|-|
+| `candidates` | The lists that may be retired, starting with the one that you'd most like to lose. |
+| `references` | Lists that nothing is sent to, such as opt-outs or an export. There are none by default. |
+| `who_matters` | A query, judged on all the lists as they were split. By default it's everyone. |
+| `aim` | `:in_my_order` or `:as_many_as_possible`. |
+
+A list is *live* unless it's a reference or has been retired. A key is *needed* if it matches
+`who_matters` and is on a live list, and a plan is *safe* if every needed key is still on one
+afterwards. Someone who's on a reference list can still be needed, so if those who opted out
+shouldn't keep a list alive, also say `who_matters: :negated(:in_list(opted_out))`.
+
+- `:in_my_order` takes each candidate in turn, and retires it if that's safe, given those already
+  retired. It has no limit, and takes about as long as `split`.
+- `:as_many_as_possible` retires as many candidates as any safe plan does. Between two such plans, it
+  takes the one that retires the earliest candidate on which they differ. A candidate is *free* if
+  retiring it alone is safe, and *contested* if it has a needed key whose live lists are all free
+  candidates. Up to 20 may be contested, which took about a second with a million keys.
+
+Naming a list twice counts once, at its first place. The `Plan` has:
+
+| Field | What it is |
+|-|-|
+| `retired` | A `Retired { list, remaining, let_go }` for each list that goes. Each of its different keys, needed or not, counts towards the `Share { list, count }` of the lowest-numbered live list that still has it, or else towards `let_go`. |
+| `kept` | A `Kept { list, keys }` for each candidate that stays, with the needed keys that it alone still reaches. |
+| `let_go` | One item for each key that was on a live list and is now on none, the same one that a search gives. |
+
+`plan` fails with the first of these that applies. To tell them apart, catch the failure and write
+`match e { NoSuchList(missing) => …; CandidateIsReference(both) => …; TooManyContested(many) => … }`.
+1. `NoSuchList { list, list_count }`, if a candidate, a reference or the query names such a list.
+2. `CandidateIsReference { list }`, if a list is both.
+3. `TooManyContested { count }`, if the aim is `:as_many_as_possible` and over 20 are contested.
 
 ## What's proved
 - Every key is in exactly one region, once, and that region names exactly the lists that have it. No

@@ -270,7 +270,7 @@ fn index_by_list<K: Key + Owned>(regions: [Region<K>], list_count: Size) -> List
   involving
 }
 
-// Returns whether this region's keys are in the list.
+// Returns whether this region's keys are in the list, which is false for one that doesn't exist.
 pub fn Region.involves(self, list: Size) -> Bool {
   claim never panics
   claim terminates
@@ -562,7 +562,7 @@ pub fn Venn.is_redundant(self, list: Size) -> Bool {
 }
 
 // Returns the redundant lists, in ascending order. Any one of them can be dropped, but dropping
-// several may lose keys, since they may be all that covers each other.
+// several may lose keys, since they may be all that covers each other. `plan` is for that.
 pub fn Venn.redundant_lists(self) -> List<Size> {
   claim never panics
   claim terminates

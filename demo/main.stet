@@ -1,6 +1,6 @@
-// A team has nine mailing lists, and wants to know who is on which, and whether any list adds
-// nobody new.
-import venn { Query }
+// A team has nine mailing lists, and wants to know who is on which, whether any list adds
+// nobody new, and which lists it can retire together.
+import venn { PlanRequest, Query, Retired }
 
 data Subscriber { email: Text }
 
@@ -25,6 +25,11 @@ fn on(list: Mailing) -> Query { :in_list(Int(list)) }
 
 fn name(list: Size) -> Str { Mailing.all[list].name }
 
+fn describe(retired: Retired) -> Text {
+  shares = retired.remaining.map(share => "{share.count} on {name(share.list)}")
+  "{name(retired.list)}: {(shares + ["{retired.let_go} let go"]).join(", ")}"
+}
+
 fn print_section(title: Str, lines: [Text]) {
   Console.print("{title}:")
   for line in lines { Console.print("  {line}") }
@@ -47,7 +52,7 @@ fn main() {
   )
 
   print_section(
-    "Lists that add nobody new (drop one, then ask again)",
+    "Lists that add nobody new",
     diagram.redundant_lists().map(list => Text(name(list))),
   )
 
@@ -62,4 +67,21 @@ fn main() {
     "Customers or beta testers who aren't staff and haven't opted out",
     outsiders.map(person => person.email),
   )
+
+  plan = diagram.plan(PlanRequest {
+    candidates: Mailing.all.filter(list => list != :opted_out).map(list => Size(Int(list))),
+    references: [Int(Mailing.opted_out)],
+    aim: :as_many_as_possible,
+  })
+
+  print_section(
+    "Lists to retire together, and where their people remain",
+    plan.retired.map(describe),
+  )
+  print_section(
+    "Lists to keep, and whom only they reach",
+    plan.kept.map(kept => "{name(kept.list)}: {kept.keys.join(", ")}"),
+  )
+
+  Console.print("People let go: {plan.let_go.size}")
 }
