@@ -5,7 +5,7 @@
 
 pub module
 
-part plan, proofs/venn
+part plan, proofs/plan, proofs/venn
 
 // The keys that are in all of `lists`, and in no other list.
 pub type Region<K: Key + Owned> {
@@ -602,24 +602,31 @@ pub fn Venn.items_matching(self, query: Query) -> List<T> fails NoSuchList {
 
   query.check(@list_count)
   filter = query.to_filter()
-  @items_where(region => region.passes(filter))
+  is_chosen = @regions.map(region => region.passes(filter))
+  proof filter_same(
+    @all_keys(),
+    key => is_chosen[@members[key].region],
+    key => query.holds(lists_with(@source, key)),
+  )
+  @items_in(is_chosen)
 }
 
-// Returns the first item for each key whose region passes the test.
-fn Venn.items_where(self, test: fn(Region<K>) -> Bool) -> List<T> {
+// Returns the first item for each key of the chosen regions.
+fn Venn.items_in(self, is_chosen: [Bool]) -> List<T> {
+  proved require is_chosen.size == @regions.size
+
   claim identical(
     result,
-    @all_keys().filter(key => test(@regions[@members[key].region])).map(key => @members[key].item),
+    @all_keys().filter(key => is_chosen[@members[key].region]).map(key => @members[key].item),
   )
 
-  is_chosen = @regions.map(test)
   var items = List<T>()
   spec var done = 0
   for _, member in @members {
     invariant identical(
       items,
       @all_keys()[..done]
-        .filter(key => test(@regions[@members[key].region]))
+        .filter(key => is_chosen[@members[key].region])
         .map(key => @members[key].item),
     )
 

@@ -37,7 +37,7 @@ proof fn compare_by_rest(order: [Int], ours: [Int], other: [Int]) {
 }
 
 // Only what a plan does with the lists in `order` matters.
-proof fn same_plan(order: [Int], ours: [Int], same: [Int], other: [Int]) {
+pub proof fn same_plan(order: [Int], ours: [Int], same: [Int], other: [Int]) {
   require every list in order { ours.has(list) == same.has(list) }
   claim count_in(order, ours) == count_in(order, same)
   claim wins_tie(order, ours, other) == wins_tie(order, same, other)

@@ -1,0 +1,242 @@
+// The lemmas and private definitions that the proofs in plan.stet use. None of this is compiled.
+
+part of venn
+
+import ../choose
+
+// Whether `needs` has the live lists of each needed key, and nothing else.
+spec fn Venn.has_needs(self, request: PlanRequest, needs: [List<Int>]) -> Bool {
+  (every key in @all_keys() {
+    if @is_needed(request, key) { needs.has(@live_lists(request, [], key)) }
+  })
+    and every need in needs {
+      any key in @all_keys() {
+        @is_needed(request, key) and need == @live_lists(request, [], key)
+      }
+    }
+}
+
+proof fn safe_by_needs<K: Key + Copy + Owned, T: Copy + Owned>(
+  venn: Venn<K, T>,
+  request: PlanRequest,
+  needs: [List<Int>],
+  retired: [Int],
+) {
+  require venn.has_needs(request, needs)
+  claim choose.is_safe(needs, retired) == venn.is_safe(request, retired)
+
+  prove every key in venn.all_keys() {
+    (venn.live_lists(request, retired, key).size > 0)
+      == any list in venn.live_lists(request, [], key) { not retired.has(list) }
+  }
+}
+
+proof fn contested_by_keys<K: Key + Copy + Owned, T: Copy + Owned>(
+  venn: Venn<K, T>,
+  request: PlanRequest,
+  needs: [List<Int>],
+) {
+  require venn.has_needs(request, needs)
+
+  spec order = distinct(request.candidates)
+
+  claim choose.contested_among(order, needs).size == venn.contested_count(request)
+
+  prove every list in order {
+    choose.is_safe(needs, [list]) == venn.is_safe(request, [list])
+  } by {
+    safe_by_needs(venn, request, needs, [list])
+  }
+
+  prove every list in order {
+    choose.is_contested(order, needs, list) == venn.is_contested(request, list)
+  }
+
+  count_same(
+    order,
+    list => choose.is_contested(order, needs, list),
+    list => venn.is_contested(request, list),
+  )
+}
+
+// The lists that come before a candidate's first place come before each of its places.
+proof fn before_first_place(lists: [Size], turn: Int, at: Int) {
+  require 0 <= turn < distinct(lists).size, 0 <= at < lists.size, distinct(lists)[turn] == lists[at]
+  claim every other in distinct(lists)[..turn] { lists[..at].has(other) }
+
+  before = lists[..lists.size - 1]
+  distinct_with(before, lists[lists.size - 1])
+  if at < before.size {
+    prove distinct(before).has(lists[at])
+    prove turn < distinct(before).size
+    before_first_place(before, turn, at)
+  } else {
+    prove every other in distinct(lists)[..turn] { distinct(before).has(other) }
+  }
+}
+
+proof fn last_left_is_unsafe(
+  needs: [List<Int>],
+  list: Int,
+  earlier: [Int],
+  retired: [Int],
+  tried: [Int],
+) {
+  require choose.is_last_left(needs, list, earlier, retired), tried.has(list)
+  require every each in earlier {
+    if retired.has(each) { tried.has(each) }
+  }
+
+  claim not choose.is_safe(needs, tried)
+}
+
+proof fn in_order_by_needs<K: Key + Copy + Owned, T: Copy + Owned>(
+  venn: Venn<K, T>,
+  request: PlanRequest,
+  needs: [List<Int>],
+  retired: [Int],
+) {
+  require venn.has_needs(request, needs), choose.is_safe(needs, retired)
+  require every turn, list in distinct(request.candidates) {
+    retired.has(list)
+      or choose.is_last_left(needs, list, distinct(request.candidates)[..turn], retired)
+  }
+
+  claim venn.is_in_order(request, retired)
+
+  prove every at in 0..request.candidates.size {
+    retired.has(request.candidates[at])
+      == venn.is_safe(request, request.retired_before(at, retired) + [request.candidates[at]])
+  } by {
+    tried = request.retired_before(at, retired) + [request.candidates[at]]
+    safe_by_needs(venn, request, needs, tried)
+    prove tried.has(request.candidates[at])
+    prove every list in tried { retired.has(list) or list == request.candidates[at] }
+    prove every list in request.candidates[..at] {
+      if retired.has(list) { tried.has(list) }
+    }
+
+    one_turn(request.candidates, needs, retired, at, tried)
+  }
+}
+
+// `tried` is the candidate at this place, and those before it that are retired.
+proof fn one_turn(candidates: [Size], needs: [List<Int>], retired: [Int], at: Int, tried: [Int]) {
+  require 0 <= at < candidates.size, choose.is_safe(needs, retired)
+  require every turn, list in distinct(candidates) {
+    retired.has(list) or choose.is_last_left(needs, list, distinct(candidates)[..turn], retired)
+  }
+
+  require tried.has(candidates[at]),
+    every list in tried { retired.has(list) or list == candidates[at] }
+  require every list in candidates[..at] {
+    if retired.has(list) { tried.has(list) }
+  }
+
+  claim retired.has(candidates[at]) == choose.is_safe(needs, tried)
+
+  order = distinct(candidates)
+  list = candidates[at]
+  prove order.has(list)
+  if not retired.has(list) and order.find_where(each => each == list) is some(turn) {
+    before_first_place(candidates, turn, at)
+    last_left_is_unsafe(needs, list, order[..turn], retired, tried)
+  }
+}
+
+// What's known of the chosen lists, in terms of needs, is the aim. `retired` has the same lists.
+proof fn aim_by_needs<K: Key + Copy + Owned, T: Copy + Owned>(
+  venn: Venn<K, T>,
+  request: PlanRequest,
+  needs: [List<Int>],
+  chosen: [Int],
+  retired: [Int],
+) {
+  spec order = distinct(request.candidates)
+
+  require venn.has_needs(request, needs), choose.is_safe(needs, chosen)
+  require every list in chosen { retired.has(list) and order.has(list) }
+  require every list in retired { chosen.has(list) }
+  require match request.aim {
+    :in_my_order => every turn, list in order {
+      chosen.has(list) or choose.is_last_left(needs, list, order[..turn], chosen)
+    }
+    :as_many_as_possible => choose.is_optimal(chosen, order, needs)
+  }
+
+  claim venn.meets_aim(request, retired)
+
+  prove choose.is_safe(needs, retired)
+  safe_by_needs(venn, request, needs, retired)
+  if request.aim == :in_my_order {
+    in_order_by_needs(venn, request, needs, retired)
+  } else {
+    prove every other: List<Size> {
+      if venn.is_safe(request, other) { choose.is_as_good(order, retired, other) }
+    } by {
+      safe_by_needs(venn, request, needs, other)
+      choose.same_plan(order, chosen, retired, other)
+    }
+  }
+}
+
+spec fn Venn.has_reach(self, reach: Reach) -> Bool {
+  reach.live.size == @regions.size
+    and every at, region in @regions { reach.live[at] == except(region.lists, reach.gone) }
+}
+
+// How many of the region's keys count towards `heir`.
+spec fn keys_to<K: Key + Owned>(region: Region<K>, gone: [Int], heir: Int) -> Int {
+  if except(region.lists, gone).first() == heir { region.keys.size } else { 0 }
+}
+
+spec fn keys_lost<K: Key + Owned>(region: Region<K>, gone: [Int]) -> Int {
+  if except(region.lists, gone).size == 0 { region.keys.size } else { 0 }
+}
+
+proof fn share_by_regions<K: Key + Copy + Owned, T: Copy + Owned>(
+  venn: Venn<K, T>,
+  list: Size,
+  gone: [Int],
+  heir: Int,
+) {
+  require list < venn.list_count
+  claim venn.involving[list].sum(at => keys_to(venn.regions[at], gone, heir))
+    == venn.count_left_on(list, gone, heir)
+
+  indexed_sum(venn.regions, list, region => keys_to(region, gone, heir))
+  count_by_regions(venn, lists => lists.has(list) and except(lists, gone).first() == heir)
+}
+
+proof fn total_by_regions<K: Key + Copy + Owned, T: Copy + Owned>(
+  venn: Venn<K, T>,
+  list: Size,
+  gone: [Int],
+) {
+  require list < venn.list_count
+  claim venn.involving[list].sum(at => keys_lost(venn.regions[at], gone)) == venn.all_keys().count(
+    key => lists_with(venn.source, key).has(list)
+      and except(lists_with(venn.source, key), gone).size == 0
+  )
+  claim venn.involving[list].sum(at => venn.regions[at].keys.size)
+    == distinct(venn.source[list]).size
+
+  indexed_sum(venn.regions, list, region => keys_lost(region, gone))
+  count_by_regions(venn, lists => lists.has(list) and except(lists, gone).size == 0)
+  indexed_sum(venn.regions, list, region => region.keys.size)
+  regions_add_up(venn, list)
+}
+
+proof fn same_gone<K: Key + Owned>(regions: [Region<K>], gone: [Int], same: [Int]) {
+  require every list in gone { same.has(list) }, every list in same { gone.has(list) }
+  claim every region in regions { except(region.lists, gone) == except(region.lists, same) }
+
+  prove every region in regions { except(region.lists, gone) == except(region.lists, same) } by {
+    same_except(region.lists, gone, same)
+  }
+}
+
+proof fn same_except(lists: [Int], gone: [Int], same: [Int]) {
+  require every list in lists { gone.has(list) == same.has(list) }
+  claim except(lists, gone) == except(lists, same)
+}
