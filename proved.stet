@@ -1,6 +1,9 @@
 // What must never go wrong for a user, stated on their own lists and on what the package returns.
 // This file is only here for its proofs, and users can't import it.
-import ./venn { NoSuchList, Query, Venn, distinct, is_first, joined }
+import ./venn {
+  CandidateIsReference, NoSuchList, PlanRequest, Query, TooManyContested, Venn, distinct, is_first,
+  joined,
+}
 
 pub data Person { email: Text, name: Text }
 
@@ -247,7 +250,94 @@ pub proof fn dropping_several(
     venn.lists_with(diagram.source, key).has(list) == is_on(lists[list], aliases, key)
   }
 
+  // Without this, the proof needs a long search.
+  prove diagram.all_keys().has(key) == lists.any(list => is_on(list, aliases, key))
   found_by_search(lists, aliases, query, key)
+}
+
+// Whether this key is on a list that's neither a reference nor retired.
+pub spec fn is_reached(
+  lists: [List<Person>],
+  aliases: Aliases,
+  request: PlanRequest,
+  retired: [Int],
+  key: Text,
+) -> Bool {
+  any at, list in lists {
+    is_on(list, aliases, key) and not (request.references + retired).has(at)
+  }
+}
+
+// Whether retiring these lists would stop mail from reaching somebody who matters and gets it now.
+pub spec fn loses_somebody(
+  lists: [List<Person>],
+  aliases: Aliases,
+  request: PlanRequest,
+  retired: [Int],
+) -> Bool {
+  source = lists.map(list => list.map(person => person.key(aliases)))
+  any key in keys_of(joined(lists), aliases) {
+    request.who_matters.holds(venn.lists_with(source, key))
+      and is_reached(lists, aliases, request, [], key)
+      and not is_reached(lists, aliases, request, retired, key)
+  }
+}
+
+// A plan retires only candidates and loses nobody who matters, and retiring any candidate that it
+// keeps as well would lose somebody.
+pub proof fn plans_lose_nobody(lists: [List<Person>], aliases: Aliases, request: PlanRequest) {
+  spec diagram = split(lists, aliases)
+
+  claim if diagram.plan(request) returns plan {
+    (every retired in plan.retired { request.candidates.has(retired.list) })
+      and not loses_somebody(lists, aliases, request, plan.retired_lists())
+      and every kept in plan.kept {
+        loses_somebody(lists, aliases, request, plan.retired_lists() + [kept.list])
+      }
+  }
+
+  if diagram.plan(request) returns plan {
+    safe_by_hand(lists, aliases, request, plan.retired_lists())
+    prove every kept in plan.kept {
+      loses_somebody(lists, aliases, request, plan.retired_lists() + [kept.list])
+    } by {
+      venn.kept_is_needed(diagram, request, plan.retired_lists(), kept.list)
+      safe_by_hand(lists, aliases, request, plan.retired_lists() + [kept.list])
+    }
+  }
+}
+
+// With the second aim, retiring more candidates than the plan does always loses somebody.
+pub proof fn no_plan_retires_more(
+  lists: [List<Person>],
+  aliases: Aliases,
+  request: PlanRequest,
+  other: List<Size>,
+) {
+  require request.aim == :as_many_as_possible
+  require other.all_distinct(list => list), every list in other { request.candidates.has(list) }
+
+  spec diagram = split(lists, aliases)
+
+  claim if diagram.plan(request) returns plan {
+    other.size <= plan.retired.size or loses_somebody(lists, aliases, request, other)
+  }
+
+  if diagram.plan(request) returns plan {
+    safe_by_hand(lists, aliases, request, other)
+    venn.most_are_retired(diagram, request, plan.retired_lists(), other)
+  }
+}
+
+// A retired list's counts add up to its number of different keys.
+pub proof fn retired_counts_add_up(lists: [List<Person>], aliases: Aliases, request: PlanRequest) {
+  claim if split(lists, aliases).plan(request) returns plan {
+    every retired in plan.retired {
+      retired.list < lists.size
+        and retired.remaining.sum(share => share.count) + retired.let_go
+          == keys_of(lists[retired.list], aliases).size
+    }
+  }
 }
 
 // Any question may be asked about any lists that exist. A call's own `never panics` takes its
@@ -290,6 +380,17 @@ pub fn ask_any_query(lists: [List<Person>], aliases: Aliases, query: Query) fail
   _ = diagram.count_matching(query)
 }
 
+// And for any plan. In my order, one is always given for a request that makes sense.
+pub fn ask_any_plan(lists: [List<Person>], aliases: Aliases, request: PlanRequest)
+    fails NoSuchList | CandidateIsReference | TooManyContested {
+  claim never panics except ["deep recursion"]
+  claim if request.aim == :in_my_order {
+    succeeds == (request.fits(lists.size) and not request.has_overlap())
+  }
+
+  _ = split(lists, aliases).plan(request)
+}
+
 pub data Row { number: Int?, name: Text }
 pub data NoNumber { name: Text }
 
@@ -320,6 +421,48 @@ proof fn on_source(lists: [List<Person>], aliases: Aliases, key: Text) {
   prove every at, list in lists { source[at].has(key) == is_on(list, aliases, key) } by {
     prove source[at] == list.map(person => person.key(aliases))
   }
+}
+
+proof fn safe_by_hand(
+  lists: [List<Person>],
+  aliases: Aliases,
+  request: PlanRequest,
+  retired: [Int],
+) {
+  spec diagram = split(lists, aliases)
+
+  claim diagram.is_safe(request, retired) == not loses_somebody(lists, aliases, request, retired)
+
+  joined_keys(lists, aliases)
+  prove diagram.all_keys() == keys_of(joined(lists), aliases)
+  prove every key in diagram.all_keys() {
+    (diagram.live_lists(request, retired, key).size > 0)
+        == is_reached(lists, aliases, request, retired, key)
+      and (diagram.live_lists(request, [], key).size > 0)
+        == is_reached(lists, aliases, request, [], key)
+  } by {
+    reached_by_hand(lists, aliases, request, retired, key)
+    reached_by_hand(lists, aliases, request, [], key)
+  }
+}
+
+proof fn reached_by_hand(
+  lists: [List<Person>],
+  aliases: Aliases,
+  request: PlanRequest,
+  retired: [Int],
+  key: Text,
+) {
+  spec live = split(lists, aliases).live_lists(request, retired, key)
+
+  claim (live.size > 0) == is_reached(lists, aliases, request, retired, key)
+
+  on_source(lists, aliases, key)
+  prove every at, list in lists {
+    live.has(at) == (is_on(list, aliases, key) and not (request.references + retired).has(at))
+  }
+
+  prove if live.size > 0 { 0 <= live[0] < lists.size }
 }
 
 proof fn none_of_lists(query: Query, named: List<Size>, list_count: Int, on: [Int]) {

@@ -240,3 +240,67 @@ proof fn same_except(lists: [Int], gone: [Int], same: [Int]) {
   require every list in lists { gone.has(list) == same.has(list) }
   claim except(lists, gone) == except(lists, same)
 }
+
+proof fn fewer_is_safe<K: Key + Copy + Owned, T: Copy + Owned>(
+  venn: Venn<K, T>,
+  request: PlanRequest,
+  fewer: [Int],
+  more: [Int],
+) {
+  require every list in fewer { more.has(list) }
+  claim if venn.is_safe(request, more) { venn.is_safe(request, fewer) }
+
+  prove every key in venn.all_keys() {
+    every list in venn.live_lists(request, more, key) {
+      venn.live_lists(request, fewer, key).has(list)
+    }
+  }
+}
+
+proof fn one_more_is_better<K: Key + Copy + Owned, T: Copy + Owned>(
+  venn: Venn<K, T>,
+  request: PlanRequest,
+  retired: [Int],
+  kept: Size,
+) {
+  require venn.is_unbeaten(request, retired), request.candidates.has(kept), not retired.has(kept)
+  claim not venn.is_safe(request, retired + [kept])
+
+  more = retired + [kept]
+  other = request.candidates.filter(list => more.has(list))
+  fewer_is_safe(venn, request, other, more)
+  prove other.size <= request.candidates.size
+  order = distinct(request.candidates)
+  if order.find_where(list => list == kept) is some(at) {
+    count_differs_at(order, at, list => holds(other, list), list => retired.has(list))
+    prove choose.count_in(order, other) == choose.count_in(order, retired) + 1
+    safe_is_no_better(venn, request, retired, other)
+  }
+}
+
+proof fn safe_is_no_better<K: Key + Copy + Owned, T: Copy + Owned>(
+  venn: Venn<K, T>,
+  request: PlanRequest,
+  retired: [Int],
+  other: List<Size>,
+) {
+  require venn.is_unbeaten(request, retired)
+  claim if venn.is_safe(request, other) {
+    choose.is_as_good(distinct(request.candidates), retired, other)
+  }
+}
+
+proof fn count_in_bounds(order: [Int], lists: [Int]) {
+  require order.all_distinct(list => list)
+  claim choose.count_in(order, lists) <= lists.size
+  claim if lists.all_distinct(list => list) and every list in lists { order.has(list) } {
+    choose.count_in(order, lists) == lists.size
+  }
+
+  found = order.filter(list => lists.has(list))
+  filter_keeps_distinct(order, list => lists.has(list))
+  pigeonhole(found, list => list, lists)
+  if lists.all_distinct(list => list) and every list in lists { order.has(list) } {
+    pigeonhole(lists, list => list, found)
+  }
+}
