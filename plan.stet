@@ -245,7 +245,8 @@ fn Venn.share_out(self, list: Size, after: Reach) -> Retired {
     }
   }
 
-  proof total_by_regions(self, list, after.gone)
+  proof total_by_regions(self, list)
+  proof lost_by_regions(self, list, after.gone)
   prove every heir: Size {
     (counts.get(heir) else 0) == @count_left_on(list, after.gone, heir)
   } by {
@@ -453,10 +454,7 @@ pub spec fn Venn.is_shared_out(self, retired: Retired, gone: [Int]) -> Bool {
       @count_left_on(retired.list, gone, heir) == 0
         or retired.remaining.any(share => share.list == heir)
     })
-    and retired.let_go == @all_keys().count(
-      key => lists_with(@source, key).has(retired.list)
-        and except(lists_with(@source, key), gone).size == 0
-    )
+    and retired.let_go == @count_let_go(retired.list, gone)
     and retired.remaining.sum(share => share.count) + retired.let_go
       == distinct(@source[retired.list]).size
 }
@@ -466,6 +464,13 @@ pub spec fn Venn.count_left_on(self, list: Int, gone: [Int], heir: Int) -> Int {
   @all_keys().count(
     key => lists_with(@source, key).has(list)
       and except(lists_with(@source, key), gone).first() == heir
+  )
+}
+
+// How many of a list's keys have no list that isn't gone.
+pub spec fn Venn.count_let_go(self, list: Int, gone: [Int]) -> Int {
+  @all_keys().count(
+    key => lists_with(@source, key).has(list) and except(lists_with(@source, key), gone).size == 0
   )
 }
 

@@ -603,6 +603,13 @@ pub fn Venn.items_matching(self, query: Query) -> List<T> fails NoSuchList {
   query.check(@list_count)
   filter = query.to_filter()
   is_chosen = @regions.map(region => region.passes(filter))
+
+  // Without these, the proof needs a long search.
+  prove every at, region in @regions { is_chosen[at] == query.holds(region.lists) }
+  prove every key in @all_keys() {
+    @regions[@members[key].region].lists == lists_with(@source, key)
+  }
+
   proof filter_same(
     @all_keys(),
     key => is_chosen[@members[key].region],

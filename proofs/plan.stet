@@ -28,6 +28,18 @@ proof fn safe_by_needs<K: Key + Copy + Owned, T: Copy + Owned>(
   prove every key in venn.all_keys() {
     (venn.live_lists(request, retired, key).size > 0)
       == any list in venn.live_lists(request, [], key) { not retired.has(list) }
+  } by {
+    except_both(lists_with(venn.source, key), request.references, retired)
+  }
+}
+
+proof fn except_both(lists: [Int], references: [Int], retired: [Int]) {
+  spec after = except(lists, references + retired)
+
+  claim (after.size > 0) == any list in except(lists, references + []) { not retired.has(list) }
+
+  if after.size > 0 {
+    prove except(lists, references + []).has(after[0]) and not retired.has(after[0])
   }
 }
 
@@ -208,21 +220,24 @@ proof fn share_by_regions<K: Key + Copy + Owned, T: Copy + Owned>(
   count_by_regions(venn, lists => lists.has(list) and except(lists, gone).first() == heir)
 }
 
-proof fn total_by_regions<K: Key + Copy + Owned, T: Copy + Owned>(
+proof fn lost_by_regions<K: Key + Copy + Owned, T: Copy + Owned>(
   venn: Venn<K, T>,
   list: Size,
   gone: [Int],
 ) {
   require list < venn.list_count
-  claim venn.involving[list].sum(at => keys_lost(venn.regions[at], gone)) == venn.all_keys().count(
-    key => lists_with(venn.source, key).has(list)
-      and except(lists_with(venn.source, key), gone).size == 0
-  )
-  claim venn.involving[list].sum(at => venn.regions[at].keys.size)
-    == distinct(venn.source[list]).size
+  claim venn.involving[list].sum(at => keys_lost(venn.regions[at], gone))
+    == venn.count_let_go(list, gone)
 
   indexed_sum(venn.regions, list, region => keys_lost(region, gone))
   count_by_regions(venn, lists => lists.has(list) and except(lists, gone).size == 0)
+}
+
+proof fn total_by_regions<K: Key + Copy + Owned, T: Copy + Owned>(venn: Venn<K, T>, list: Size) {
+  require list < venn.list_count
+  claim venn.involving[list].sum(at => venn.regions[at].keys.size)
+    == distinct(venn.source[list]).size
+
   indexed_sum(venn.regions, list, region => region.keys.size)
   regions_add_up(venn, list)
 }
