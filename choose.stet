@@ -66,8 +66,6 @@ fn last_turn(need: [Size], candidates: Set<Size>) -> Size {
 
   var last = 0
   for at, list in need {
-    invariant 0 <= last <= candidates.size
-    invariant every each in need[..at] { (candidates.position(each) else candidates.size) <= last }
     invariant if at == 0 {
       last == 0
     } else {
@@ -96,51 +94,12 @@ pub fn as_many_as_possible(candidates: Set<Size>, needs: [List<Size>]) -> Set<Si
   at_risk = needs.filter(need => need.all(list => free.has(list)))
   lists_at_risk = lists_in(at_risk)
   contested = candidates.keys().filter(list => lists_at_risk.has(list))
-  prove every need in needs {
-    at_risk.has(need) == every list in need { is_free(candidates.keys(), needs, list) }
-  }
-
-  prove is_contest(candidates.keys(), needs, at_risk)
-  proof contested_by_needs(candidates.keys(), needs, at_risk)
-  prove every list in candidates.keys() {
-    lists_at_risk.has(list) == is_contested(candidates.keys(), needs, list)
-  }
-
-  proof filter_same(
-    candidates.keys(),
-    list => lists_at_risk.has(list),
-    list => is_contested(candidates.keys(), needs, list),
-  )
-  prove contested == contested_among(candidates.keys(), needs)
+  proof contest_found(candidates.keys(), needs, free, at_risk, lists_at_risk, contested)
   if contested.size > max_contested { fail TooManyContested { count: contested.size } }
 
-  prove candidates.keys().all_distinct(list => list)
   chosen = search(contested, at_risk)
   retired = free.filter(list => chosen.has(list) or not lists_at_risk.has(list))
-  prove every list in candidates.keys() { retired.keys().has(list) == retired.has(list) }
-  prove every list in candidates.keys() {
-    retired.has(list) == (free.has(list) and (chosen.has(list) or not lists_at_risk.has(list)))
-  }
-
-  prove every list in candidates.keys() {
-    free.has(list) == is_free(candidates.keys(), needs, list)
-  }
-
-  prove every list in candidates.keys() {
-    if is_contested(candidates.keys(), needs, list) { is_free(candidates.keys(), needs, list) }
-  }
-
-  prove every list in retired.keys() { candidates.keys().has(list) }
-  prove every list in candidates.keys() {
-    retired.keys().has(list)
-      == if is_contested(candidates.keys(), needs, list) {
-        chosen.has(list)
-      } else {
-        is_free(candidates.keys(), needs, list)
-      }
-  }
-
-  proof best_overall(candidates.keys(), needs, at_risk, chosen, retired.keys())
+  proof best_with_free(candidates.keys(), needs, free, at_risk, lists_at_risk, chosen, retired)
   retired
 }
 
@@ -163,12 +122,7 @@ fn lists_in(needs: [List<Size>]) -> Set<Size> {
   claim every list: Size { result.has(list) == needs.any(need => need.has(list)) }
 
   var lists = Set<Size>()
-  for at, need in needs {
-    invariant every list: Size { lists.has(list) == needs[..at].any(each => each.has(list)) }
-
-    lists.extend(need)
-  }
-
+  for need in needs { lists.extend(need) }
   lists
 }
 
@@ -190,7 +144,6 @@ fn search(lists: [Size], needs: [List<Size>]) -> List<Size> {
   masks.sort()
   masks.dedup()
   prove every mask in masks { plain.has(mask) }
-  prove every mask in plain { masks.has(mask) }
   chosen = most_to_retire(lists, masks)
   proof best_by_masks(chosen, lists, needs, plain, masks)
   chosen

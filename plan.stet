@@ -96,7 +96,6 @@ fn Venn.reach_without(self, gone: List<Size>) -> Reach {
 
   is_gone = Set.of(gone)
   live = @regions.map(region => region.lists_without(is_gone))
-  prove every at, region in @regions { live[at] == except(region.lists, is_gone.keys()) }
   proof same_gone(@regions, is_gone.keys(), gone)
   Reach { live, gone: proof_only(gone) }
 }
@@ -263,8 +262,6 @@ fn to_shares(counts: Map<Size, Int>) -> List<Share> {
   claim result.sum(share => share.count) == counts.values().sum()
 
   shares = counts.map((list, count) => Share { list, count })
-  prove shares.all_distinct(share => share.list)
-  prove shares.sum(share => share.count) == counts.values().sum()
   shares.sorted_by(share => share.list)
 }
 

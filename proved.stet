@@ -434,7 +434,6 @@ proof fn safe_by_hand(
   claim diagram.is_safe(request, retired) == not loses_somebody(lists, aliases, request, retired)
 
   joined_keys(lists, aliases)
-  prove diagram.all_keys() == keys_of(joined(lists), aliases)
   prove every key in diagram.all_keys() {
     (diagram.live_lists(request, retired, key).size > 0)
         == is_reached(lists, aliases, request, retired, key)
@@ -442,7 +441,6 @@ proof fn safe_by_hand(
         == is_reached(lists, aliases, request, [], key)
   } by {
     reached_by_hand(lists, aliases, request, retired, key)
-    reached_by_hand(lists, aliases, request, [], key)
   }
 }
 

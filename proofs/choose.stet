@@ -17,12 +17,6 @@ spec fn is_met(mask: Int, lists: [Int], retired: [Int]) -> Bool {
   any list in unmasked(mask, lists) { not retired.has(list) }
 }
 
-proof fn met_by_rest(mask: Int, lists: [Int], retired: [Int]) {
-  require lists.size > 0
-  claim is_met(mask, lists, retired)
-    == ((mask % 2 == 1 and not retired.has(lists[0])) or is_met(mask / 2, lists[1..], retired))
-}
-
 // How two plans compare, from the first list and the rest.
 proof fn compare_by_rest(order: [Int], ours: [Int], other: [Int]) {
   require order.size > 0
@@ -61,17 +55,6 @@ proof fn with_first_kept(lists: [Int], masks: [Int], unmet: [Int], retired: [Int
   require lists.size > 0, not retired.has(lists[0]), every mask in masks { mask > 0 }
   require unmet == masks.filter(mask => mask % 2 == 0).map(mask => mask / 2)
   claim are_met(masks, lists, retired) == are_met(unmet, lists[1..], retired)
-
-  prove every mask in masks {
-    is_met(mask, lists, retired) == (mask % 2 == 1 or is_met(mask / 2, lists[1..], retired))
-  } by {
-    met_by_rest(mask, lists, retired)
-  }
-
-  prove every mask in masks { mask % 2 == 1 or unmet.has(mask / 2) }
-  prove every each in unmet {
-    any mask in masks { mask % 2 == 0 and each == mask / 2 }
-  }
 }
 
 proof fn with_first_retired(lists: [Int], masks: [Int], rest: [Int], retired: [Int]) {
@@ -81,13 +64,6 @@ proof fn with_first_retired(lists: [Int], masks: [Int], rest: [Int], retired: [I
 
   prove every mask in masks {
     is_met(mask, lists, retired) == is_met(mask / 2, lists[1..], retired)
-  } by {
-    met_by_rest(mask, lists, retired)
-  }
-
-  prove every mask in masks { rest.has(mask / 2) }
-  prove every each in rest {
-    any mask in masks { each == mask / 2 }
   }
 }
 
@@ -101,13 +77,10 @@ proof fn best_by_keeping(lists: [Int], masks: [Int], unmet: [Int], if_kept: [Int
   claim if masks.has(1) { is_best(if_kept, lists, masks) }
 
   with_first_kept(lists, masks, unmet, if_kept)
-  compare_by_rest(lists, if_kept, if_kept)
   prove every other: List<Size> {
     if masks.has(1) and are_met(masks, lists, other) { is_as_good(lists, if_kept, other) }
   } by {
-    met_by_rest(1, lists, other)
     with_first_kept(lists, masks, unmet, other)
-    compare_by_rest(lists, if_kept, other)
   }
 }
 
@@ -144,15 +117,11 @@ proof fn best_of_both(
   } by {
     if other.has(lists[0]) {
       with_first_retired(lists, masks, rest, other)
-      prove is_as_good(lists[1..], others, other)
     } else {
       with_first_kept(lists, masks, unmet, other)
-      prove is_as_good(lists[1..], if_kept, other)
     }
 
     compare_by_rest(lists, if_kept, other)
-    compare_by_rest(lists, if_retired, other)
-    same_plan(lists[1..], if_retired, others, other)
   }
 }
 
@@ -169,13 +138,7 @@ proof fn as_good_by_part(order: [Int], test: fn(Int) -> Bool, ours: [Int], other
   if order.size > 0 {
     as_good_by_part(order[1..], test, ours, other)
     compare_by_rest(order, ours, other)
-    prove order == [order[0]] + order[1..]
-    prove order.filter(test)
-      == (if test(order[0]) { [order[0]] } else { [] }) + order[1..].filter(test)
-    if test(order[0]) {
-      prove order.filter(test)[1..] == order[1..].filter(test)
-      compare_by_rest(order.filter(test), ours, other)
-    }
+    if test(order[0]) { compare_by_rest(order.filter(test), ours, other) }
   }
 }
 
@@ -198,12 +161,6 @@ proof fn best_by_masks(ours: [Int], lists: [Int], needs: [List<Int>], plain: [In
     any list in need { not ours.has(list) }
   } by {
     prove is_met(plain[at], lists, ours)
-  }
-
-  prove every other: List<Size> {
-    if is_safe(needs, other) { are_met(masks, lists, other) }
-  } by {
-    prove every at, need in needs { is_met(plain[at], lists, other) }
   }
 }
 
@@ -248,9 +205,6 @@ proof fn best_overall(
   claim is_optimal(ours, candidates, needs)
 
   contested = contested_among(candidates, needs)
-  contested_by_needs(candidates, needs, at_risk)
-  prove every list in contested { ours.has(list) == chosen.has(list) }
-  prove every list in ours { is_free(candidates, needs, list) }
   prove every need in needs {
     any list in need { not ours.has(list) }
   } by {
@@ -268,4 +222,75 @@ proof fn best_overall(
 
     as_good_by_part(candidates, list => is_contested(candidates, needs, list), ours, other)
   }
+}
+
+// This and the next lemma take the sets that `as_many_as_possible` works with.
+proof fn contest_found(
+  candidates: List<Size>,
+  needs: [List<Size>],
+  free: Set<Size>,
+  at_risk: List<List<Size>>,
+  lists_at_risk: Set<Size>,
+  contested: List<Size>,
+) {
+  require candidates.all_distinct(list => list)
+  require every list: Size { free.has(list) == is_free(candidates, needs, list) }
+  require at_risk == needs.filter(need => need.all(list => free.has(list)))
+  require every list: Size {
+    lists_at_risk.has(list) == at_risk.any(need => need.has(list))
+  }
+
+  require contested == candidates.filter(list => lists_at_risk.has(list))
+  claim is_contest(candidates, needs, at_risk)
+  claim every list in candidates {
+    lists_at_risk.has(list) == is_contested(candidates, needs, list)
+  }
+
+  claim contested == contested_among(candidates, needs) and contested.all_distinct(list => list)
+  claim every need in at_risk {
+    every list in need { contested.has(list) }
+  }
+
+  prove every need in needs {
+    at_risk.has(need) == every list in need { is_free(candidates, needs, list) }
+  }
+
+  contested_by_needs(candidates, needs, at_risk)
+  filter_same(
+    candidates,
+    list => lists_at_risk.has(list),
+    list => is_contested(candidates, needs, list),
+  )
+}
+
+proof fn best_with_free(
+  candidates: List<Size>,
+  needs: [List<Size>],
+  free: Set<Size>,
+  at_risk: List<List<Size>>,
+  lists_at_risk: Set<Size>,
+  chosen: List<Size>,
+  retired: Set<Size>,
+) {
+  require is_contest(candidates, needs, at_risk)
+  require is_optimal(chosen, contested_among(candidates, needs), at_risk)
+  require every list: Size { free.has(list) == is_free(candidates, needs, list) }
+  require every list in candidates {
+    lists_at_risk.has(list) == is_contested(candidates, needs, list)
+  }
+
+  require every list: Size {
+    retired.has(list) == (free.has(list) and (chosen.has(list) or not lists_at_risk.has(list)))
+  }
+
+  claim is_optimal(retired.keys(), candidates, needs)
+
+  prove every list in candidates { retired.keys().has(list) == retired.has(list) }
+  prove every list in candidates {
+    if is_contested(candidates, needs, list) { is_free(candidates, needs, list) }
+  }
+
+  prove every list in retired.keys() { candidates.has(list) }
+
+  best_overall(candidates, needs, at_risk, chosen, retired.keys())
 }

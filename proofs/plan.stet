@@ -37,10 +37,6 @@ proof fn except_both(lists: [Int], references: [Int], retired: [Int]) {
   spec after = except(lists, references + retired)
 
   claim (after.size > 0) == any list in except(lists, references + []) { not retired.has(list) }
-
-  if after.size > 0 {
-    prove except(lists, references + []).has(after[0]) and not retired.has(after[0])
-  }
 }
 
 proof fn contested_by_keys<K: Key + Copy + Owned, T: Copy + Owned>(
@@ -87,21 +83,6 @@ proof fn before_first_place(lists: [Size], turn: Int, at: Int) {
   }
 }
 
-proof fn last_left_is_unsafe(
-  needs: [List<Int>],
-  list: Int,
-  earlier: [Int],
-  retired: [Int],
-  tried: [Int],
-) {
-  require choose.is_last_left(needs, list, earlier, retired), tried.has(list)
-  require every each in earlier {
-    if retired.has(each) { tried.has(each) }
-  }
-
-  claim not choose.is_safe(needs, tried)
-}
-
 proof fn in_order_by_needs<K: Key + Copy + Owned, T: Copy + Owned>(
   venn: Venn<K, T>,
   request: PlanRequest,
@@ -122,11 +103,6 @@ proof fn in_order_by_needs<K: Key + Copy + Owned, T: Copy + Owned>(
   } by {
     tried = request.retired_before(at, retired) + [request.candidates[at]]
     safe_by_needs(venn, request, needs, tried)
-    prove tried.has(request.candidates[at])
-    prove every list in tried { retired.has(list) or list == request.candidates[at] }
-    prove every list in request.candidates[..at] {
-      if retired.has(list) { tried.has(list) }
-    }
 
     one_turn(request.candidates, needs, retired, at, tried)
   }
@@ -147,12 +123,9 @@ proof fn one_turn(candidates: [Size], needs: [List<Int>], retired: [Int], at: In
 
   claim retired.has(candidates[at]) == choose.is_safe(needs, tried)
 
-  order = distinct(candidates)
-  list = candidates[at]
-  prove order.has(list)
-  if not retired.has(list) and order.find_where(each => each == list) is some(turn) {
+  // What kept a candidate at its first place still keeps it at a later one.
+  if distinct(candidates).find_where(each => each == candidates[at]) is some(turn) {
     before_first_place(candidates, turn, at)
-    last_left_is_unsafe(needs, list, order[..turn], retired, tried)
   }
 }
 
@@ -313,7 +286,6 @@ proof fn count_in_bounds(order: [Int], lists: [Int]) {
   }
 
   found = order.filter(list => lists.has(list))
-  filter_keeps_distinct(order, list => lists.has(list))
   pigeonhole(found, list => list, lists)
   if lists.all_distinct(list => list) and every list in lists { order.has(list) } {
     pigeonhole(lists, list => list, found)
