@@ -28,7 +28,7 @@ fn main() {
     Console.print(person.email)  // ann@x.org, and then bob@x.org
   }
 
-  // Nothing is sent to opted_out, so it's a reference, and being on it doesn't count as being reached.
+  // Nothing is sent to opted_out, so it's a reference, and can't stand in for a retired list.
   plan = diagram.plan(PlanRequest { candidates: [0, 1], references: [2], aim: :in_my_order })
   Console.print("{plan.retired.map(retired => retired.list)}")  // [1]
   Console.print("{plan.kept[0].keys.join(" ")}")  // ann@x.org bob@x.org cy@x.org
@@ -62,8 +62,8 @@ A query is `:in_list(list)`, `:all_of([…])` for "and", `:any_of([…])` for "o
 - If several items have the same key, the first stands for it, whichever list you ask about.
 - Keys, items and regions come in the order in which they first appear. Lists and pairs of lists
   come in ascending order.
-- A query that names a list that doesn't exist fails with `NoSuchList`. Passing such a position to
-  another of a `Venn`'s calls panics, as a bad index does, except that `plan` fails as a query does.
+- A query or a plan that names a list that doesn't exist fails with `NoSuchList`. Passing such a
+  position to another of a `Venn`'s calls panics, as a bad index does.
 - `region.involves` just says no to a list that doesn't exist, so `not region.involves(list)` with a
   wrong position picks everyone.
 
@@ -128,6 +128,14 @@ Naming a list twice counts once, at its first place. The `Plan` has:
 - The item for a key is the first one that has it.
 - Keys, items and regions come in the order in which they first appear, and lists and pairs of lists
   in ascending order.
+- A plan retires only candidates, and never lets a needed key go. No candidate that it keeps could
+  safely be retired as well.
+- In my order, a candidate is retired exactly when that's safe, given the earlier ones that are. With
+  as many as possible, no safe plan retires more, and a tie goes to the earlier candidate.
+- Every candidate is either retired or kept. A retired list's counts, a kept list's keys and those let
+  go are exactly as described above, and the counts add up to the list's number of different keys.
+- `plan` fails exactly in the three cases above, in that order, and the failure holds a list that's at
+  fault or the true number of contested candidates.
 - `split` fails exactly when the key function fails for some item.
 - Every call ends, and none panics if the positions that it's given exist, unless a query is nested
   so deeply that it runs out of stack.
@@ -150,11 +158,12 @@ A position that doesn't exist is caught on every call that takes one, as describ
 try each place where one can be passed.
 
 ### What's only tested
-- The words of `NoSuchList`, and which list it names if a query has several that don't exist.
+- The words of each failure, and which list it names if several are at fault.
 - That the key function is called once for each item, in order, and that `split` passes on the first
   of its failures.
 - That a query nested 10,000 deep fits on the stack of a native program's `main`.
-- That on 100,000 lists, the reports and long queries that test/growth.stet tries each take no more
-  than 20 times as long as `split`.
+- That on 100,000 lists, the reports, long queries and plans that test/growth.stet tries each take no
+  more than 20 times as long as `split`.
+- That a plan for 20 contested lists and a million keys takes under 30 seconds, in test/large.stet.
 
 The tests also compare every call with a slow model, and run millions of items.
