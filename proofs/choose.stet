@@ -286,11 +286,6 @@ proof fn best_with_free(
   claim is_optimal(retired.keys(), candidates, needs)
 
   prove every list in candidates { retired.keys().has(list) == retired.has(list) }
-  prove every list in candidates {
-    if is_contested(candidates, needs, list) { is_free(candidates, needs, list) }
-  }
-
-  prove every list in retired.keys() { candidates.has(list) }
 
   best_overall(candidates, needs, at_risk, chosen, retired.keys())
 }

@@ -73,14 +73,7 @@ proof fn before_first_place(lists: [Size], turn: Int, at: Int) {
   claim every other in distinct(lists)[..turn] { lists[..at].has(other) }
 
   before = lists[..lists.size - 1]
-  distinct_with(before, lists[lists.size - 1])
-  if at < before.size {
-    prove distinct(before).has(lists[at])
-    prove turn < distinct(before).size
-    before_first_place(before, turn, at)
-  } else {
-    prove every other in distinct(lists)[..turn] { distinct(before).has(other) }
-  }
+  if at < before.size { before_first_place(before, turn, at) }
 }
 
 proof fn in_order_by_needs<K: Key + Copy + Owned, T: Copy + Owned>(
