@@ -1,9 +1,7 @@
 # Notes
 
 ## Open questions about the spec
-- **Should `NoSuchList` be reworded, now that it isn't only for queries?** A candidate or a reference
-  that doesn't exist "fails as it does in a query", so its message still begins "the query names
-  list 9". The alternative is to say "there's no list 9", which changes what queries print too.
+There are none.
 
 ## Rules that must always hold
 1. Everyone is in exactly one region, and it names exactly the lists that they're on.
@@ -14,15 +12,19 @@
    Two identical lists are both redundant, and a plan's references make no difference to it.
 6. An overlap, a containment or a search gives the answer that checking the lists by hand would, with
    nobody left out and nobody given twice.
-7. A question about lists that exist gets an answer, apart from the two refusals of rule 11, and one
-   about a list that doesn't exist never gets one from a `Venn`.
+7. A question about lists that exist gets an answer, apart from the refusals of rules 11 and 14,
+   and one about a list that doesn't exist never gets one from a `Venn`.
 8. A plan retires only candidates, and never lets a needed key go. A key is needed if it matches the
-   query, judged on all the lists as they were split, and is on a list that isn't a reference.
+   query, judged on all of the diagram's lists, and is on a list that isn't a reference.
 9. No candidate that a plan keeps could safely be retired as well, and with "as many as possible" no
    safe plan retires more.
 10. A retired list's counts, with those let go, add up to its number of different keys.
 11. A plan is never a guess. It's refused if a list is both a candidate and a reference, or if the aim
     is "as many as possible" and more than 20 candidates are contested.
+12. In a diagram of chosen lists, a key is on a list exactly when it was on the list that was chosen
+    for that place. Every other rule holds of that diagram too, for its own lists and numbers.
+13. The diagram that lists were chosen from answers everything as before.
+14. A choice of lists that names one twice is refused.
 
 ## Other rules
 - A query that names a list that doesn't exist is refused whole, even if that part of it couldn't
@@ -31,8 +33,10 @@
   looks at its candidates first, then at its references, and then at its query.
 - A plan is refused for a list that doesn't exist before one that's both a candidate and a reference,
   and for either before the limit. Of several that are both, it names the first candidate.
-- A key's first appearance is among all the lists, including references, so that's the order of a kept
-  list's keys too.
+- A key's first appearance is among all the lists that were split, including references and lists that
+  weren't chosen, so that's the order of a kept list's keys too.
+- The failure for a missing list has the same words for a query, a plan and a choice of lists: "there
+  is no list 9; lists count from 0 and the number of them is 9".
 - `keys_in_at_least` gives every key for a count of 1 or less.
 - An empty `:all_of` matches every key, and an empty `:any_of` matches none.
 - No list is reported as overlapping or being within itself by `overlaps()` or `containments()`.
