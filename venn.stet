@@ -62,7 +62,7 @@ pub data NoSuchList { list: Size, list_count: Size }
 
 NoSuchList is Shown {
   fn text(self) -> Text {
-    "the query names list {@list}, but lists count from 0 and the number of them is {@list_count}"
+    "there is no list {@list}; lists count from 0 and the number of them is {@list_count}"
   }
 }
 

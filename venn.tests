@@ -135,7 +135,7 @@ test "a query that names an unknown list is refused, wherever that is" {
 
 test "a refused query says which list it named, and how many there are" {
   _ = of_words(["ann", "bob"]).count_matching(:in_list(7)) catch e {
-    expect "{e}" == "the query names list 7, but lists count from 0 and the number of them is 2"
+    expect "{e}" == "there is no list 7; lists count from 0 and the number of them is 2"
     return
   }
 
