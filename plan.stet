@@ -13,7 +13,7 @@ pub type Aim = in_my_order | as_many_as_possible
 pub data PlanRequest {
   candidates: List<Size>,  // The lists that may be retired, with the one to lose soonest first.
   references: List<Size> = [],  // Nothing is sent to these, so they reach nobody.
-  who_matters: Query = :all_of([]),  // This is judged on all the lists, as they were split.
+  who_matters: Query = :all_of([]),  // This is judged on all the lists, before any is retired.
   aim: Aim,
 }
 

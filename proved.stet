@@ -27,6 +27,7 @@ pub fn split(lists: [List<Person>], aliases: Aliases) -> Venn<Text, Person> {
   claim never panics
   claim terminates
   claim result.source == lists.map(list => list.map(person => person.key(aliases)))
+  claim result.all_keys() == distinct(joined(result.source))
   claim every key: Text {
     if result.item(key) is some(person) { person.key(aliases) == key }
   }

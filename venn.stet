@@ -1,11 +1,12 @@
 // Splits the items of many lists into regions, by exactly which lists contain them.
 //
 // A list is known by its position among those that were given to `split`. Keys and regions come in
-// the order in which they first appear, reading the lists from the first to the last.
+// the order in which they first appear, reading the lists from the first to the last. A diagram
+// from `select` numbers its lists afresh, and its keys keep the order that they had.
 
 pub module
 
-part plan, proofs/plan, proofs/venn
+part plan, select, proofs/plan, proofs/venn
 
 // The keys that are in all of `lists`, and in no other list.
 pub type Region<K: Key + Owned> {
@@ -40,8 +41,7 @@ pub type Venn<K: Key + Copy + Owned, T: Copy + Owned> {
       and region.keys == @members.keys().filter(key => lists_with(@source, key) == region.lists)
   }
   claim @regions.all_distinct(region => region.lists)
-  // Keys and regions are in the order in which they first appear.
-  claim @members.keys() == distinct(joined(@source))
+  // Regions are in the order of their first keys. `split` and `select` each claim the keys' order.
   claim @regions.map(region => region.lists)
     == distinct(@members.keys().map(key => lists_with(@source, key)))
   claim @involving.size == @list_count
@@ -57,7 +57,7 @@ pub data Containment { inner: Size, outer: Size }
 // "not". An empty `all_of` matches every key, and an empty `any_of` matches none.
 pub type Query = in_list(Size) | all_of(List<Query>) | any_of(List<Query>) | negated(Query)
 
-// A query or a request for a plan named a list that wasn't among those that were split.
+// A query, a request for a plan or a choice of lists named a list that the diagram doesn't have.
 pub data NoSuchList { list: Size, list_count: Size }
 
 NoSuchList is Shown {
@@ -83,6 +83,9 @@ pub fn split<K: Key + Copy + Owned, T: Copy + Owned, E>(
   claim if succeeds {
     result.source == lists.map(items => items.map(item => key_of(item)))
   }
+
+  // The keys are in the order in which they first appear.
+  claim if succeeds { result.all_keys() == distinct(joined(result.source)) }
 
   claim if succeeds {
     every key: K {
@@ -183,9 +186,8 @@ fn group<K: Key + Copy + Owned, T: Copy + Owned>(
     every key in keys { sightings.keys().has(key) }
   }
 
-  proved require sightings.keys() == distinct(joined(source))
-
   claim result.source == source
+  claim result.members.keys() == (old sightings).keys()
   claim every key, member in result.members {
     (old sightings).get(key) is some(sighting) and identical(member.item, sighting.item)
   }
@@ -300,7 +302,7 @@ pub fn Venn.lists_of(self, key: K) -> [Size] {
   @regions[member.region].lists
 }
 
-// Returns the first item that had this key.
+// Returns the first item that had this key, in any of the lists that were split.
 pub fn Venn.item(self, key: K) -> read T? {
   from self
 
@@ -759,9 +761,8 @@ pub spec fn lists_with<K: Exact + Equal>(source: [List<K>], key: K) -> [Int] {
   lists_with(source[..source.size - 1], key) + if last.has(key) { [source.size - 1] } else { [] }
 }
 
-// Each different key of all the lists, once, in the order in which they first appear.
+// Each different key of all the lists, once, in the diagram's order.
 pub spec fn Venn.all_keys(self) -> [K] {
-  claim result == distinct(joined(@source))
   claim result.all_distinct(key => key)
   claim every key: K { result.has(key) == @source.any(keys => keys.has(key)) }
 
