@@ -36,12 +36,20 @@ fn shared(first: [Item], second: [Item]) -> Int {
   firsts([copy first]).count(item => has_id(second, item.id))
 }
 
-test "the regions are the combinations that occur, each with its keys" (lists: List<List<Item>>) {
-  ids = firsts(lists).map(item => Int(item.id))
+// A diagram, with the lists that it should be of, and the item that it should have for each key, in
+// their order.
+data Subject { diagram: Venn<Int, Item>, lists: List<List<Item>>, items: List<Item> }
+
+fn Subject.of(lists: [List<Item>]) -> Subject {
+  Subject { diagram: split(lists), lists, items: firsts(lists) }
+}
+
+fn check_regions(subject: Subject) {
+  Subject { diagram, lists, items } = subject
+  ids = items.map(item => Int(item.id))
   var combinations = List<List<Size>>()
   for id in ids { combinations.push_unique(lists_of(lists, id)) }
 
-  diagram = split(lists)
   expect diagram.list_count == lists.size and diagram.key_count() == ids.size
   expect diagram.regions.map(region => region.lists) == combinations
   for region in diagram.regions {
@@ -51,18 +59,26 @@ test "the regions are the combinations that occur, each with its keys" (lists: L
 
   for id in 0..=12 {
     expect diagram.lists_of(id) == lists_of(lists, id)
-    expect diagram.item(id) == firsts(lists).first_where(item => item.id == id)
+    expect diagram.item(id) == items.first_where(item => item.id == id)
   }
 }
 
-test "the regions that involve a list add up to its distinct count" (lists: List<List<Item>>) {
-  diagram = split(lists)
+test "the regions are the combinations that occur, each with its keys" (lists: List<List<Item>>) {
+  check_regions(Subject.of(lists))
+}
+
+fn check_distinct_counts(subject: Subject) {
+  Subject { diagram, lists, .. } = subject
   for at, list in lists {
     distinct = firsts([list]).size
     expect diagram.distinct_count(at) == distinct
     expect diagram.regions.filter(region => region.involves(at)).sum(region => region.keys.size)
       == distinct
   }
+}
+
+test "the regions that involve a list add up to its distinct count" (lists: List<List<Item>>) {
+  check_distinct_counts(Subject.of(lists))
 }
 
 test "repeating each list's items changes nothing" (lists: List<List<Item>>) {
@@ -72,8 +88,8 @@ test "repeating each list's items changes nothing" (lists: List<List<Item>>) {
     == plain.regions.map(region => (region.lists, region.keys))
 }
 
-test "overlaps are the keys that two lists share" (lists: List<List<Item>>) {
-  diagram = split(lists)
+fn check_overlaps(subject: Subject) {
+  Subject { diagram, lists, .. } = subject
   var expected = List<Overlap>()
   for first, list in lists {
     expect diagram.overlaps_with(first) == lists.map(other => shared(list, other))
@@ -87,8 +103,12 @@ test "overlaps are the keys that two lists share" (lists: List<List<Item>>) {
   expect diagram.overlaps() == expected
 }
 
-fn check_containments(lists: [List<Item>]) {
-  diagram = split(lists)
+test "overlaps are the keys that two lists share" (lists: List<List<Item>>) {
+  check_overlaps(Subject.of(lists))
+}
+
+fn check_containments(subject: Subject) {
+  Subject { diagram, lists, .. } = subject
   var expected = List<Containment>()
   for inner, list in lists {
     for outer, other in lists {
@@ -102,33 +122,42 @@ fn check_containments(lists: [List<Item>]) {
 }
 
 test "a list is within those that have all of its keys" (lists: List<List<Item>>) {
-  check_containments(lists)
+  check_containments(Subject.of(lists))
 }
 
 // The package searches a region that has far more lists than another, and walks the rest.
 test "that's so when one key is in very many lists" (before: List<Item>, after: List<Item>) {
   common: List<Item> = [Item { id: 0, tag: 0 }]
-  check_containments([before + common] + List.filled(100, common) + [after, before + after])
+  lists = [before + common] + List.filled(100, common) + [after, before + after]
+  check_containments(Subject.of(lists))
 }
 
-test "a list is redundant exactly when dropping it loses no key" (lists: List<List<Item>>) {
+fn check_redundant_lists(subject: Subject) {
+  Subject { diagram, lists, .. } = subject
   expected = positions(lists).filter(at => {
     var others = copy lists
     _ = others.remove(at)
     firsts(others).size == firsts(lists).size
   })
 
-  diagram = split(lists)
   expect diagram.redundant_lists() == expected
   for at in 0..lists.size { expect diagram.is_redundant(at) == expected.has(at) }
 }
 
-test "keys are counted once in each list that has them" (lists: List<List<Item>>) {
-  diagram = split(lists)
-  ids = firsts(lists).map(item => Int(item.id))
+test "a list is redundant exactly when dropping it loses no key" (lists: List<List<Item>>) {
+  check_redundant_lists(Subject.of(lists))
+}
+
+fn check_at_least(subject: Subject) {
+  Subject { diagram, lists, items } = subject
+  ids = items.map(item => Int(item.id))
   for count in -1..=lists.size + 1 {
     expect diagram.keys_in_at_least(count) == ids.filter(id => lists_of(lists, id).size >= count)
   }
+}
+
+test "keys are counted once in each list that has them" (lists: List<List<Item>>) {
+  check_at_least(Subject.of(lists))
 }
 
 // The model works out a query with sets of ids, where the package tests one region at a time.
@@ -168,8 +197,8 @@ fn renumbered(query: Query, list_count: Size) -> Query {
   }
 }
 
-fn check_query(lists: [List<Item>], query: Query) {
-  diagram = split(lists)
+fn check_query(subject: Subject, query: Query) {
+  Subject { diagram, lists, items } = subject
   if named_lists(query).first_where(at => at >= lists.size) is some(list) {
     expect diagram.items_matching(query) fails NoSuchList { list, list_count: lists.size }
     expect diagram.count_matching(query) fails NoSuchList { list, list_count: lists.size }
@@ -177,13 +206,14 @@ fn check_query(lists: [List<Item>], query: Query) {
   }
 
   ids = ids_matching(lists, query)
-  expect diagram.items_matching(query) == firsts(lists).filter(item => ids.has(item.id))
+  expect diagram.items_matching(query) == items.filter(item => ids.has(item.id))
   expect diagram.count_matching(query) == ids.size
 }
 
 test "a query gives what set operations on the lists give" (lists: List<List<Item>>, query: Query) {
-  check_query(lists, query)
-  if not lists.is_empty() { check_query(lists, renumbered(query, lists.size)) }
+  subject = Subject.of(lists)
+  check_query(subject, query)
+  if not lists.is_empty() { check_query(subject, renumbered(query, lists.size)) }
 }
 
 // The live lists that have this id, once the `retired` ones are gone.
@@ -227,7 +257,8 @@ fn lists_to_retire(lists: [List<Item>], request: PlanRequest) -> List<Size> {
   best
 }
 
-fn model_plan(lists: [List<Item>], request: PlanRequest) -> Plan<Int, Item> {
+fn model_plan(lists: [List<Item>], items: [Item], request: PlanRequest) -> Plan<Int, Item> {
+  needed = needed_ids(lists, request)
   retired = lists_to_retire(lists, request)
   kept = positions(lists).filter(at => request.candidates.has(at) and not retired.has(at))
   Plan {
@@ -243,45 +274,52 @@ fn model_plan(lists: [List<Item>], request: PlanRequest) -> Plan<Int, Item> {
     }),
     kept: kept.map(list => Kept {
       list,
-      keys: needed_ids(lists, request)
-        .filter(id => live_lists(lists, request, retired, id) == [list]),
+      keys: items
+        .map(item => Int(item.id))
+        .filter(id => needed.has(id) and live_lists(lists, request, retired, id) == [list]),
     }),
-    let_go: firsts(lists).filter(item => {
+    let_go: items.filter(item => {
       not live_lists(lists, request, [], item.id).is_empty()
         and live_lists(lists, request, retired, item.id).is_empty()
     }),
   }
 }
 
-fn check_plan(lists: [List<Item>], request: PlanRequest) {
-  diagram = split(lists)
+fn check_plan(subject: Subject, request: PlanRequest) {
+  Subject { diagram, lists, items } = subject
   named = request.candidates + request.references + named_lists(request.who_matters)
   if named.first_where(at => at >= lists.size) is some(list) {
     expect diagram.plan(request) fails NoSuchList { list, list_count: lists.size }
   } else if request.candidates.first_where(at => request.references.has(at)) is some(list) {
     expect diagram.plan(request) fails CandidateIsReference { list }
   } else {
-    expect diagram.plan(request) == model_plan(lists, request)
+    expect diagram.plan(request) == model_plan(lists, items, request)
   }
+}
+
+// Most generated requests are refused, so this also tries two that are likelier to get a plan.
+fn check_plans_like(subject: Subject, request: PlanRequest) {
+  lists = subject.lists
+  check_plan(subject, request)
+  if lists.is_empty() { return }
+
+  candidates = request.candidates.map(at => Size(at % lists.size))
+  references = request.references.map(at => Size(at % lists.size))
+  who_matters = renumbered(request.who_matters, lists.size)
+  check_plan(subject, PlanRequest { candidates, references, who_matters, aim: request.aim })
+  check_plan(subject, PlanRequest {
+    candidates,
+    references: references.filter(at => not candidates.has(at)),
+    who_matters,
+    aim: request.aim,
+  })
 }
 
 // The model tries every choice of candidates, so there are few lists.
 type FewLists = List<List<Item>> where it.size <= 8
 
 test "a plan is the one that trying every choice gives" (lists: FewLists, request: PlanRequest) {
-  check_plan(lists, request)
-  if lists.is_empty() { return }
-
-  candidates = request.candidates.map(at => Size(at % lists.size))
-  references = request.references.map(at => Size(at % lists.size))
-  who_matters = renumbered(request.who_matters, lists.size)
-  check_plan(lists, PlanRequest { candidates, references, who_matters, aim: request.aim })
-  check_plan(lists, PlanRequest {
-    candidates,
-    references: references.filter(at => not candidates.has(at)),
-    who_matters,
-    aim: request.aim,
-  })
+  check_plans_like(Subject.of(lists), request)
 }
 
 // Generated lists seldom make the choice hard. Here each id is on a few lists, and most lists are
@@ -307,7 +345,7 @@ fn tangle(seed: u64, aim: Aim) -> (List<List<Item>>, PlanRequest) {
 
 test "that's so when the lists are tangled" (seed: u64, aim: Aim) {
   (lists, request) = tangle(seed, aim)
-  check_plan(lists, request)
+  check_plan(Subject.of(lists), request)
 }
 
 test "a refusal gives the number of contested candidates" (seed: u64) {
