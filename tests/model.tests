@@ -1,8 +1,8 @@
 // Compares the package with a slow model that searches the lists themselves, and has no regions.
 import random
 import venn {
-  Aim, CandidateIsReference, Containment, Kept, NoSuchList, Overlap, Plan, PlanRequest, Query,
-  Retired, Share, TooManyContested, Venn,
+  Aim, CandidateIsReference, Containment, Kept, ListChosenTwice, NoSuchList, Overlap, Plan,
+  PlanRequest, Query, Retired, Share, TooManyContested, Venn,
 }
 
 // There are few ids, so that generated lists often share them. The tag tells apart items that have
@@ -365,4 +365,70 @@ test "a refusal gives the number of contested candidates" (seed: u64) {
   expect venn
     .split(ids, id => id)
     .plan(PlanRequest { ..request, candidates }) fails TooManyContested { count: contested + 21 }
+}
+
+// The model chooses from the lists themselves, and keeps the items of the keys that are on them.
+fn Subject.select(self, chosen: [Size]) -> Subject {
+  lists = chosen.map(at => @lists[at])
+  items = @items.filter(item => lists.any(list => has_id(list, item.id)))
+  Subject { diagram: @diagram.select(chosen), lists, items }
+}
+
+// Most generated choices are refused, so this makes one that isn't.
+fn valid_choice(named: [Size], list_count: Size) -> List<Size> {
+  var chosen = List<Size>()
+  if list_count > 0 {
+    for at in named { chosen.push_unique(at % list_count) }
+  }
+
+  chosen
+}
+
+fn check_everything(subject: Subject, request: PlanRequest) {
+  check_regions(subject)
+  check_distinct_counts(subject)
+  check_overlaps(subject)
+  check_containments(subject)
+  check_redundant_lists(subject)
+  check_at_least(subject)
+  check_query(subject, request.who_matters)
+  if not subject.lists.is_empty() {
+    check_query(subject, renumbered(request.who_matters, subject.lists.size))
+  }
+
+  check_plans_like(subject, request)
+}
+
+test "chosen lists answer every question, and so do those that they came from" (
+  lists: FewLists,
+  first: List<Size>,
+  second: List<Size>,
+  request: PlanRequest,
+) {
+  full = Subject.of(lists)
+  few = full.select(valid_choice(first, lists.size))
+  fewer = few.select(valid_choice(second, few.lists.size))
+  for subject in [fewer, few, full] { check_everything(subject, request) }
+}
+
+test "that's so when the chosen lists are tangled" (seed: u64, aim: Aim) {
+  (lists, request) = tangle(seed, aim)
+  check_everything(Subject.of(lists).select(request.candidates), request)
+}
+
+test "a choice is refused for a missing list, or else for a repeat" (
+  lists: FewLists,
+  named: List<u8>,
+) {
+  // A few of these positions don't exist.
+  chosen = named.map(at => Size(at % (lists.size + 2)))
+  diagram = split(lists)
+  repeat = List.filled_by(chosen.size, at => at).first_where(at => chosen[..at].has(chosen[at]))
+  if chosen.first_where(at => at >= lists.size) is some(list) {
+    expect diagram.select(chosen) fails NoSuchList { list, list_count: lists.size }
+  } else if repeat.map(at => chosen[at]) is some(list) {
+    expect diagram.select(chosen) fails ListChosenTwice { list }
+  } else {
+    expect diagram.select(chosen).list_count == chosen.size
+  }
 }
