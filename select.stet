@@ -26,10 +26,11 @@ pub fn Venn.select(self, chosen: [Size]) -> Venn<K, T> fails NoSuchList | ListCh
 fn check_choice(chosen: [Size], list_count: Size) fails NoSuchList | ListChosenTwice {
   for list in chosen { check_exists(list, list_count) }
 
-  var seen = Set<Size>()
+  // With very many short lists, a Set would take longer than all of `split` did.
+  var is_seen = List.filled(list_count, false)
   for list in chosen {
-    if seen.has(list) { fail ListChosenTwice { list } }
-    seen.add(list)
+    if is_seen[list] { fail ListChosenTwice { list } }
+    is_seen[list] = true
   }
 }
 

@@ -12,13 +12,18 @@ fn time_of<R: Owned, E>(work: fn() -> R fails E) -> Duration fails E {
 
 // The limit comes from how long `split` took, so that it suits any machine. A call that's in
 // proportion to the lists is far under it, and one that tries every pair of them is far over.
-fn expect_quick<R: Owned, E>(title: Str, split_time: Duration, work: fn() -> R fails E) fails E {
+fn expect_quick<R: Owned, E>(
+  title: Str,
+  split_time: Duration,
+  work: fn() -> R fails E,
+  times: Int = 20,
+) fails E {
   // A busy machine can hold up any one try.
   for _ in 0..3 {
-    if time_of(work) <= split_time * 20 { return }
+    if time_of(work) <= split_time * times { return }
   }
 
-  panic("{title} took over 20 times as long as split, which took {split_time.ms()} ms")
+  panic("{title} took over {times} times as long as split, which took {split_time.ms()} ms")
 }
 
 // In each of these, a list shares keys with only a few others.
@@ -80,6 +85,10 @@ fn check(shape: Shape, is_key_shared: Bool) {
   }
 
   everything = List.filled_by(list_count, list => Size(list))
+  for chosen in [everything.reversed(), everything[..3].list()] {
+    expect_quick("choosing {chosen.size} lists", split_time, () => diagram.select(chosen), times: 3)
+  }
+
   requests = [
     PlanRequest { candidates: everything, aim: :in_my_order },
     PlanRequest { candidates: everything.reversed(), who_matters: lost, aim: :in_my_order },

@@ -27,11 +27,16 @@ fn measure(list_count: Size, size: Size, people: Size) {
   newcomers = timed("items_matching", () => diagram.items_matching(query))
   candidates = List.filled_by(list_count, list => Size(list))
   plan = timed("plan", () => diagram.plan(PlanRequest { candidates, aim: :in_my_order }))
+  few = timed("select of two lists", () => diagram.select([1, 0]))
+  backward = timed("select of every list", () => diagram.select(candidates.reversed()))
 
   if not plan.let_go.is_empty()
       or everyone.size != diagram.regions.sum(region => region.keys.size)
       or newcomers.size != Set.of(lists[1]).difference(Set.of(lists[0])).size
-      or diagram.distinct_count(0) != Set.of(lists[0]).size {
+      or diagram.distinct_count(0) != Set.of(lists[0]).size
+      or few.items_matching(:negated(:in_list(1))) != newcomers
+      or backward.keys_in_at_least(1) != everyone
+      or backward.regions.size != diagram.regions.size {
     panic("the answers disagree")
   }
 }
@@ -84,6 +89,7 @@ fn main() {
   measure(9, 1_000_000, 3_000_000)
   measure(300, 10_000, 30_000)  // Everyone has a region of their own, in about 85 lists.
   measure(20_000, 50, 500_000)
+  measure(60, 10_000, 200_000)
   for least in [2, 10, 19] { plan_twenty_contested(least) }
   ask_deep_query(10_000)
 }
