@@ -1,7 +1,7 @@
 # venn
 Splits the items of many lists into regions, by exactly which lists contain them. From those it
 answers who is on which list, how lists overlap, whether any list adds nobody new, and which lists
-can be retired together.
+can be retired together. It can also narrow all that down to just a few of the lists.
 
 Add it to your project with `stet add PATH/TO/THIS/FOLDER team/venn`, and then:
 
@@ -52,18 +52,19 @@ demo/main.stet reports on nine mailing lists, and shows how to give them names.
 | `keys_in_at_least(n)` | The keys that are in `n` lists or more. |
 | `items_matching(query)`, `count_matching(query)` | One item for each key that matches, or how many there are. |
 | `plan(request)` | A `Plan` of the lists that can be retired together. See below. |
+| `select(lists)` | A new `Venn` of just those lists. See below. |
 
 A query is `:in_list(list)`, `:all_of([…])` for "and", `:any_of([…])` for "or" or `:negated(…)` for
-"not", nested as you like. "Not" means the keys of the other lists that were given.
+"not", nested as you like. "Not" means the keys of the diagram's other lists.
 
 - **To drop several lists, ask for a plan.** Dropping all the redundant ones can lose people, since
   two lists with the same keys are both redundant.
 - An empty list is redundant, and is within every list.
 - If several items have the same key, the first stands for it, whichever list you ask about.
-- Keys, items and regions come in the order in which they first appear. Lists and pairs of lists
-  come in ascending order.
-- A query or a plan that names a list that doesn't exist fails with `NoSuchList`. Passing such a
-  position to another of a `Venn`'s calls panics, as a bad index does.
+- Keys and items come in the order in which they first appear in the lists that were split, and
+  regions in the order of their first keys. Lists and pairs of lists come in ascending order.
+- A query, a plan or a `select` that names a list that doesn't exist fails with `NoSuchList`. Passing
+  such a position to another of a `Venn`'s calls panics, as a bad index does.
 - `region.involves` just says no to a list that doesn't exist, so `not region.involves(list)` with a
   wrong position picks everyone.
 
@@ -76,6 +77,38 @@ one. But an "or" of many "and"s, or an "and" of many "or"s, may try each of them
 which took 0.3 seconds for 100 of them and 300,000 regions. Queries are worked out by recursion, so
 give a long "or" to one `:any_of` in place of nesting it.
 
+## Looking at a few lists
+Many lists make too many regions to read. `select` gives a new diagram of just the lists that you
+name, and needs neither the records nor the key function. To carry on from the example above:
+
+```stet
+  // The lists are numbered as they're named, so here opted_out is 0 and on_call is 1.
+  few = diagram.select([2, 1])
+  for region in few.regions {
+    // [1]: bob@x.org, and then [0]: cy@x.org dee@x.org. Ann is on neither list, so she's left out.
+    Console.print("{region.lists}: {region.keys.join(" ")}")
+  }
+
+  // These are the lists that the plan leaves live: neither retired, nor the reference.
+  gone = plan.retired.map(retired => retired.list) + [2]
+  live = List.filled_by(diagram.list_count, list => Size(list)).filter(list => not gone.has(list))
+  Console.print("{diagram.select(live).key_count()}")  // 3
+```
+
+- The new diagram takes every call that any does, including `plan` and `select`. **Its questions and
+  answers use the new numbers,** so its list `n` is the one at position `n` of your choice.
+- It knows nothing of the other lists. So "not" means the keys of the other chosen lists, and a list
+  is only redundant, or safe to retire, if the chosen ones cover it.
+- Its keys stay in the order that they had, each with the item that it had, even if that came from a
+  list that wasn't chosen.
+- The diagram that it came from is unchanged. You may choose no lists at all.
+- It takes at most about as long as `split` did, and less if few keys remain.
+
+`select` fails with the first of these that applies. To tell them apart, catch the failure and write
+`match e { NoSuchList(missing) => …; ListChosenTwice(twice) => … }`.
+1. `NoSuchList { list, list_count }`, for the first list that doesn't exist.
+2. `ListChosenTwice { list }`, for the first list that's named a second time.
+
 ## Planning which lists to retire
 A `PlanRequest` has:
 
@@ -83,7 +116,7 @@ A `PlanRequest` has:
 |-|-|
 | `candidates` | The lists that may be retired, starting with the one that you'd most like to lose. |
 | `references` | Lists that nothing is sent to, such as opt-outs or an export. There are none by default. |
-| `who_matters` | A query, judged on all the lists as they were split. By default it's everyone. |
+| `who_matters` | A query, judged on all the lists before any is retired. By default it's everyone. |
 | `aim` | `:in_my_order` or `:as_many_as_possible`. |
 
 A list is *live* unless it's a reference or has been retired. A key is *needed* if it matches
