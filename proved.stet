@@ -1,8 +1,8 @@
 // What must never go wrong for a user, stated on their own lists and on what the package returns.
 // This file is only here for its proofs, and users can't import it.
 import ./venn {
-  CandidateIsReference, NoSuchList, PlanRequest, Query, TooManyContested, Venn, distinct, is_first,
-  joined,
+  CandidateIsReference, ListChosenTwice, NoSuchList, PlanRequest, Query, TooManyContested, Venn,
+  distinct, is_first, joined,
 }
 
 pub data Person { email: Text, name: Text }
@@ -341,6 +341,55 @@ pub proof fn retired_counts_add_up(lists: [List<Person>], aliases: Aliases, requ
   }
 }
 
+// A key is on a list of the new diagram exactly when it's on the list that was chosen for that
+// place.
+pub proof fn chosen_by_hand(lists: [List<Person>], aliases: Aliases, chosen: [Size], key: Text) {
+  claim if split(lists, aliases).select(chosen) returns few {
+    few.list_count == chosen.size and every place, list in chosen {
+      few.lists_of(key).has(place) == is_on(lists[list], aliases, key)
+    }
+  }
+
+  on_source(lists, aliases, key)
+}
+
+// Choosing again goes by the new numbers.
+pub proof fn chosen_again(
+  lists: [List<Person>],
+  aliases: Aliases,
+  first: [Size],
+  second: [Size],
+  key: Text,
+) {
+  claim if split(lists, aliases).select(first) returns few and few.select(second) returns fewer {
+    every place, list in second {
+      fewer.lists_of(key).has(place) == is_on(lists[first[list]], aliases, key)
+    }
+  }
+
+  on_source(lists, aliases, key)
+}
+
+// Nobody on a chosen list is lost or gets another's record, and nobody else is let in.
+pub proof fn chosen_people_stay(
+  lists: [List<Person>],
+  aliases: Aliases,
+  chosen: [Size],
+  key: Text,
+) {
+  spec diagram = split(lists, aliases)
+
+  claim if diagram.select(chosen) returns few {
+    if chosen.any(list => is_on(lists[list], aliases, key)) {
+      few.item(key) is some(person) and diagram.item(key) == person and person.key(aliases) == key
+    } else {
+      few.item(key) is none
+    }
+  }
+
+  on_source(lists, aliases, key)
+}
+
 // Any question may be asked about any lists that exist. A call's own `never panics` takes its
 // `require` as given, so only this would notice a `require` that asked for more.
 pub fn ask_everything(
@@ -390,6 +439,15 @@ pub fn ask_any_plan(lists: [List<Person>], aliases: Aliases, request: PlanReques
   }
 
   _ = split(lists, aliases).plan(request)
+}
+
+// And for any choice of lists, which is only refused for a missing list or a repeat.
+pub fn ask_any_choice(lists: [List<Person>], aliases: Aliases, chosen: [Size])
+    fails NoSuchList | ListChosenTwice {
+  claim never panics
+  claim succeeds == (chosen.all(list => list < lists.size) and chosen.all_distinct(list => list))
+
+  _ = split(lists, aliases).select(chosen)
 }
 
 pub data Row { number: Int?, name: Text }

@@ -12,34 +12,145 @@ ListChosenTwice is Shown {
 // Returns a diagram of just the chosen lists, which are numbered from 0 in the order given. A key
 // that's on none of them is left out, and the others keep their order and their items.
 pub fn Venn.select(self, chosen: [Size]) -> Venn<K, T> fails NoSuchList | ListChosenTwice {
-  check_choice(chosen, @list_count)
-  places = @places_by_region(chosen)
-  var sightings = Map<K, Sighting<T>>()
-  for key, member in @members {
-    lists = places[member.region]
-    if not lists.is_empty() { sightings.put(key, Sighting { item: member.item, lists }) }
+  claim never panics
+  claim terminates
+  claim (fails NoSuchList) == not all_exist(chosen, @list_count)
+  claim (fails ListChosenTwice)
+    == (all_exist(chosen, @list_count) and not chosen.all_distinct(list => list))
+  claim if fails NoSuchList(problem) { problem.is_first_of(chosen, @list_count) }
+  claim if fails ListChosenTwice(problem) { problem.is_first_of(chosen) }
+  claim if succeeds { result.source == picked(@source, chosen) }
+  claim if succeeds {
+    result.all_keys() == @all_keys().filter(key => @is_on_any(chosen, key))
   }
 
-  group(sightings, chosen.size, proof_only(chosen.map(list => @source[list])))
+  claim if succeeds {
+    every key in result.all_keys() { identical(result.item(key), @item(key)) }
+  }
+
+  check_choice(chosen, @list_count)
+  group(@sightings_on(chosen), chosen.size, proof_only(picked(@source, chosen)))
 }
 
 fn check_choice(chosen: [Size], list_count: Size) fails NoSuchList | ListChosenTwice {
+  claim (fails NoSuchList) == not all_exist(chosen, list_count)
+  claim succeeds == (all_exist(chosen, list_count) and chosen.all_distinct(list => list))
+  claim if fails NoSuchList(problem) { problem.is_first_of(chosen, list_count) }
+  claim if fails ListChosenTwice(problem) { problem.is_first_of(chosen) }
+
   for list in chosen { check_exists(list, list_count) }
 
   // With very many short lists, a Set would take longer than all of `split` did.
   var is_seen = List.filled(list_count, false)
-  for list in chosen {
+  for at, list in chosen {
+    invariant is_seen.size == list_count and chosen[..at].all_distinct(each => each)
+    invariant every other, was_seen in is_seen { was_seen == chosen[..at].has(other) }
+
     if is_seen[list] { fail ListChosenTwice { list } }
     is_seen[list] = true
   }
 }
 
+// Returns the keys that are on any chosen list, each with its item and the new numbers of its
+// lists.
+fn Venn.sightings_on(self, chosen: [Size]) -> Map<K, Sighting<T>> {
+  proved require all_exist(chosen, @list_count)
+
+  spec source = picked(@source, chosen)
+
+  claim result.keys() == @all_keys().filter(key => @is_on_any(chosen, key))
+  claim agrees(result, key => lists_with(source, key))
+  claim every key, sighting in result {
+    @members.get(key) is some(member) and identical(sighting.item, member.item)
+  }
+
+  places = @places_by_region(chosen)
+  var sightings = Map<K, Sighting<T>>()
+  spec var done = 0
+  for key, member in @members {
+    invariant sightings.keys() == @all_keys()[..done].filter(each => @is_on_any(chosen, each))
+    invariant every known, sighting in sightings { sighting.lists == lists_with(source, known) }
+    invariant every known, sighting in sightings {
+      @members.get(known) is some(seen) and identical(sighting.item, seen.item)
+    }
+
+    prove key == @all_keys()[done]
+    proof places_of_key(@source, chosen, key)
+    spec done += 1
+    lists = places[member.region]
+    if not lists.is_empty() { sightings.put(key, Sighting { item: member.item, lists }) }
+  }
+
+  prove every key: K { sightings.has(key) == (lists_with(source, key).size > 0) } by {
+    places_of_key(@source, chosen, key)
+    prove sightings.has(key) == sightings.keys().has(key)
+    prove sightings.has(key) == @is_on_any(chosen, key)
+  }
+
+  sightings
+}
+
 // Returns the places in `chosen` of each region's lists, in ascending order.
 fn Venn.places_by_region(self, chosen: [Size]) -> List<List<Size>> {
+  proved require all_exist(chosen, @list_count)
+
+  claim result.size == @regions.size
+  claim every at, region in @regions { result[at] == places_in(chosen, region.lists) }
+
   var places = List.filled(@regions.size, List<Size>())
   for place, list in chosen {
-    for at in @involving[list] { places[at].push(place) }
+    invariant places.size == @regions.size
+    invariant every at, region in @regions {
+      places[at] == places_in(chosen[..place], region.lists)
+    }
+
+    for done, at in @involving[list] {
+      invariant places.size == @regions.size
+      invariant every other, region in @regions {
+        places[other]
+          == places_in(chosen[..place], region.lists)
+            + if @involving[list][..done].has(other) { [place] } else { [] }
+      }
+
+      places[at].push(place)
+    }
   }
 
   places
+}
+
+// The claims above are written in terms of these definitions, which are never compiled.
+
+pub spec fn all_exist(chosen: [Int], list_count: Int) -> Bool {
+  every list in chosen { 0 <= list < list_count }
+}
+
+// Whether this holds the true number of lists, and the first chosen list that isn't among them.
+pub spec fn NoSuchList.is_first_of(self, chosen: [Int], list_count: Int) -> Bool {
+  @list_count == list_count
+    and chosen.find_where(list => list >= list_count) is some(at)
+    and chosen[at] == @list
+}
+
+// Whether this holds the first list that's named a second time.
+pub spec fn ListChosenTwice.is_first_of(self, chosen: [Int]) -> Bool {
+  any at, list in chosen {
+    list == @list and chosen[..at].has(list) and chosen[..at].all_distinct(each => each)
+  }
+}
+
+// The chosen lists, in the order in which they're named.
+pub spec fn picked<K: Exact + Equal>(source: [List<K>], chosen: [Int]) -> [List<K>] {
+  require all_exist(chosen, source.size)
+
+  claim result.size == chosen.size
+  claim every place, list in chosen { result[place] == source[list] }
+
+  last = chosen.last() else return []
+  picked(source, chosen[..chosen.size - 1]) + [source[last]]
+}
+
+// Whether any of these lists has the key.
+pub spec fn Venn.is_on_any(self, lists: [Int], key: K) -> Bool {
+  any list in lists { lists_with(@source, key).has(list) }
 }

@@ -6,7 +6,7 @@
 
 pub module
 
-part plan, select, proofs/plan, proofs/venn
+part plan, select, proofs/plan, proofs/select, proofs/venn
 
 // The keys that are in all of `lists`, and in no other list.
 pub type Region<K: Key + Owned> {

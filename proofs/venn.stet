@@ -20,6 +20,7 @@ spec fn with_last(lists: [Int], list: Int) -> [Int] {
 
 // The positions of the regions that involve a list.
 spec fn regions_with<K: Key + Owned>(regions: [Region<K>], list: Size) -> [Int] {
+  claim is_ascending(result)
   claim every at in result { 0 <= at < regions.size and regions[at].lists.has(list) }
   claim every at in 0..regions.size { result.has(at) == regions[at].lists.has(list) }
 
