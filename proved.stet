@@ -298,6 +298,7 @@ pub proof fn plans_lose_nobody(lists: [List<Person>], aliases: Aliases, request:
   }
 
   if diagram.plan(request) returns plan {
+    // The plan is safe in the package's terms, and so in the caller's.
     safe_by_hand(lists, aliases, request, plan.retired_lists())
     prove every kept in plan.kept {
       loses_somebody(lists, aliases, request, plan.retired_lists() + [kept.list])

@@ -76,9 +76,17 @@ fn Venn.sightings_on(self, chosen: [Size]) -> Map<K, Sighting<T>> {
 
     prove key == @all_keys()[done]
     proof places_of_key(@source, chosen, key)
-    spec done += 1
     lists = places[member.region]
+
+    // Without these, the proof needs a long search, which may give out for a caller's own types.
+    spec before = sightings.keys()
+    prove (lists.size > 0) == @is_on_any(chosen, key)
+    proof filter_one_more(@all_keys(), done, each => @is_on_any(chosen, each))
+    prove not sightings.has(key)
+
     if not lists.is_empty() { sightings.put(key, Sighting { item: member.item, lists }) }
+    prove sightings.keys() == before + if @is_on_any(chosen, key) { [key] } else { [] }
+    spec done += 1
   }
 
   prove every key: K { sightings.has(key) == (lists_with(source, key).size > 0) } by {

@@ -17,3 +17,10 @@ proof fn places_of_key<K: Exact + Equal>(source: [List<K>], chosen: [Int], key: 
 
   if chosen.size > 0 { places_of_key(source, chosen[..chosen.size - 1], key) }
 }
+
+proof fn filter_one_more<K: Exact + Equal>(keys: [K], done: Int, test: fn(K) -> Bool) {
+  require 0 <= done < keys.size, keys.all_distinct(key => key)
+  claim keys[..done + 1].filter(test)
+    == keys[..done].filter(test) + if test(keys[done]) { [keys[done]] } else { [] }
+  claim not keys[..done].filter(test).has(keys[done])
+}
