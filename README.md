@@ -158,9 +158,9 @@ Naming a list twice counts once, at its first place. The `Plan` has:
   the number of lists.
 - Asking for `:negated(:any_of([…]))` of the lists that you'd keep gives everyone that dropping the
   others would lose, and nobody else.
-- The item for a key is the first one that has it.
-- Keys, items and regions come in the order in which they first appear, and lists and pairs of lists
-  in ascending order.
+- The item for a key is the first one that has it, in the lists that were split.
+- Keys and items come in the order in which they first appear in those lists, regions in the order of
+  their first keys, and lists and pairs of lists in ascending order.
 - A plan retires only candidates, and never lets a needed key go. No candidate that it keeps could
   safely be retired as well.
 - In my order, a candidate is retired exactly when that's safe, given the earlier ones that are. With
@@ -169,12 +169,18 @@ Naming a list twice counts once, at its first place. The `Plan` has:
   go are exactly as described above, and the counts add up to the list's number of different keys.
 - `plan` fails exactly in the three cases above, in that order, and the failure holds a list that's at
   fault or the true number of contested candidates.
+- A key is on a list of a diagram from `select` exactly when it was on the list that was chosen for
+  that place. The diagram has just those keys, in the order and with the items that they had, and
+  what's said above of regions, counts, queries and plans holds of it too.
+- `select` fails exactly in its two cases, in that order, and the failure holds the first list that's
+  at fault.
 - `split` fails exactly when the key function fails for some item.
 - Every call ends, and none panics if the positions that it's given exist, unless a query is nested
   so deeply that it runs out of stack.
 
 proved.stet states the main rules on a caller's own lists of records, several of which may share a
-key.
+key. That `select` leaves the first diagram as it was needs no proof, since the compiler only lets it
+read that one.
 
 ### Where the proofs stop
 - They're checked for this folder's types and key functions. Every call is covered for records with
@@ -191,12 +197,12 @@ A position that doesn't exist is caught on every call that takes one, as describ
 try each place where one can be passed.
 
 ### What's only tested
-- The words of each failure, and which list it names if several are at fault.
+- The words of each failure, and which list a query's or a plan's names if several are at fault.
 - That the key function is called once for each item, in order, and that `split` passes on the first
   of its failures.
 - That a query nested 10,000 deep fits on the stack of a native program's `main`.
 - That on 100,000 lists, the reports, long queries and plans that test/growth.stet tries each take no
-  more than 20 times as long as `split`.
+  more than 20 times as long as `split`, and `select` no more than 3 times.
 - That a plan for 20 contested lists and a million keys takes under 30 seconds, in test/large.stet.
 
 The tests also compare every call with a slow model, and run millions of items.
