@@ -156,24 +156,25 @@ Naming a list twice counts once, at its first place. The `Plan` has:
 - A query gives one item for each key that matches and for no other, and that item has that key. It
   fails exactly when it names a list that doesn't exist, and `NoSuchList` then holds such a list and
   the number of lists.
-- Asking for `:negated(:any_of([…]))` of the lists that you'd keep gives everyone that dropping the
-  others would lose, and nobody else.
+- To see whom you'd lose by keeping only some lists, ask for those who are on none of them, with
+  `:negated(:any_of([…]))`. That gives all of those people, and nobody else.
 - The item for a key is the first one that has it, in the lists that were split.
-- Keys and items come in the order in which they first appear in those lists, regions in the order of
-  their first keys, and lists and pairs of lists in ascending order.
+- Keys and items come in the order in which they first appear in the lists that were split, regions
+  in the order of their first keys, and lists and pairs of lists in ascending order.
 - A plan retires only candidates, and never lets a needed key go. No candidate that it keeps could
   safely be retired as well.
-- In my order, a candidate is retired exactly when that's safe, given the earlier ones that are. With
-  as many as possible, no safe plan retires more, and a tie goes to the earlier candidate.
-- Every candidate is either retired or kept. A retired list's counts, a kept list's keys and those let
-  go are exactly as described above, and the counts add up to the list's number of different keys.
-- `plan` fails exactly in the three cases above, in that order, and the failure holds a list that's at
-  fault or the true number of contested candidates.
+- With `:in_my_order`, a candidate is retired exactly when that's safe, given those already retired.
+- With `:as_many_as_possible`, no safe plan retires more, and a tie goes to the plan that retires the
+  earlier candidate.
+- Every candidate is either retired or kept. A plan's `retired`, `kept` and `let_go` hold exactly what
+  their table above says, and a retired list's counts add up to its number of different keys.
+- `plan` fails exactly in its three cases, in the order given above. The failure holds a list that's
+  at fault, or the true number of contested candidates.
 - A key is on a list of a diagram from `select` exactly when it was on the list that was chosen for
   that place. The diagram has just those keys, in the order and with the items that they had, and
   what's said above of regions, counts, queries and plans holds of it too.
-- `select` fails exactly in its two cases, in that order, and the failure holds the first list that's
-  at fault.
+- `select` fails exactly in its two cases, in the order given above. The failure holds the first list
+  that's at fault.
 - `split` fails exactly when the key function fails for some item.
 - Every call ends, and none panics if the positions that it's given exist, unless a query is nested
   so deeply that it runs out of stack.
@@ -183,18 +184,22 @@ key. That `select` leaves the first diagram as it was needs no proof, since the 
 read that one.
 
 ### Where the proofs stop
-- They're checked for this folder's types and key functions. Every call is covered for records with
-  Text keys, where the key is the address in lower case or comes from any table of aliases. `split`
-  is also covered for Int keys, with a key function that can fail. To have a rule proved for your own
-  types, put a claim on your function that calls the package.
+- They're checked for this folder's types and key functions, and not for yours. Every call is covered
+  for records with Text keys, where the key is the address in lower case or comes from any table of
+  aliases. `split` is also covered for Int keys, with a key function that can fail. To have a rule
+  proved for your own types, put a claim on your function that calls the package.
+- **The proofs about `plan` don't yet go through in a program that adds the package.** So if yours
+  calls `plan`, as the first example does, `stet prove` and `stet release` fail, even if it has no
+  claims of its own. `stet run` and `stet build` work. See REVIEWS.md.
 - They don't cover running out of memory, or a key function that panics, never ends or has effects.
 - They say nothing about how long a call takes.
-- `stet add` counts the package's indexes and sums as guards that could panic. Those stay in the
-  built code, and it's the proof above that says that they never fail.
+- `stet add` warns that the package has guards that could panic. Those are run-time checks on its
+  indexes and sums. They stay in the built code, though the proofs above show that they never fail.
 
 ### What's checked at run time
-A position that doesn't exist is caught on every call that takes one, as described above. The tests
-try each place where one can be passed.
+If you give one of a `Venn`'s calls a list that doesn't exist, a query, a plan or `select` fails, and
+any other call panics. The tests try each place where a list can be passed. `region.involves` doesn't
+check, and just says no.
 
 ### What's only tested
 - The words of each failure, and which list a query's or a plan's names if several are at fault.
