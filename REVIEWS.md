@@ -51,3 +51,65 @@ package with `stet add`, on Stet 20270105-b000e3838.
 - The gaps that README.md names. An "or" of 4,950 "and"s took 3 seconds on 343,000 regions. A query
   nested 100,000 deep was answered, and one that alternates "and" and "or" 300,000 deep stopped the
   program, as the owner has already accepted.
+
+## 2027-01-07, a second review, of commit ac3502f
+I found two more bugs, and no wrong answer. The code hasn't changed since the review above, so I
+didn't try its two bugs again. Each caller was set up as in its bug 1, on the same version of Stet.
+
+### Bugs
+**3. A program that calls `select` can't be released if its key is a list of texts or of Ints.** It
+needn't call `plan`, or have claims of its own.
+- Input: save this as src/main.stet, and run `stet release`. Its key is a whole row of a table.
+  ```stet
+  import team/venn
+
+  fn main() {
+    lists: List<List<List<Text>>> = [[["ann", "lee"]], [["ann", "lee"], ["bob", "ray"]]]
+    diagram = venn.split(lists, row => row)
+    Console.print("{diagram.select([1]).key_count()}")
+  }
+  ```
+- Right answer: a release that prints 2. `split` accepts this key, and README.md warns of no failed
+  release except for `plan`. With the reports and a query in place of `select`, it's released.
+- What it did: `release: FAILED: the claim at deps/team.venn/select.stet:57 isn't proved`, naming the
+  obligation on line 32, for `Venn.select<List<Text>, List<Text>>`. A second try and
+  `stet prove --thorough` fail there too. `stet run` and `stet build` work.
+- It's the same with `List<Int>` keys, and with a record whose key is the sorted words of its name, so
+  that "Ann Lee" matches "Lee Ann".
+
+**4. Asking one short query about each of many lists takes minutes.**
+- Input: 50,000 lists, each of 20 Ints below 500,000, drawn by `random.new(1)`, which makes 344,832
+  regions. List 0 is the opt-outs. For each list, get the people to write to, with
+  `items_matching(:all_of([:in_list(list), :negated(:in_list(0))]))`.
+- Right answer: those people within seconds, since no answer has more than 20. This is README.md's own
+  query, and no other call gives a list's people. README.md puts no limit on the number of lists, and
+  only warns of queries that are long.
+- What it did: the answers were right, but took 11.5 minutes, with other work on the machine for part
+  of that. `split` took 0.3 seconds, and getting the same answers from the lists with Sets took 0.09.
+- On an idle machine, with 20,000 lists and 200,000 people, it took 92 seconds. `count_matching` took
+  86, where `distinct_count(list) - overlap(list, 0)` gave the same total in 0.007.
+
+### For the owner to decide
+- A program that says `must not panic` can't be released, even if it only calls `split` and
+  `key_count`: "`split` may panic", at venn.stet:235. README.md says that the guards stay and are
+  proved never to fail, but not that they rule this out. `claim never panics` on a caller's function
+  that calls `split` and `overlap` is proved.
+- `select` is slow if it's called for each of many lists. On those 20,000 lists, choosing each beside
+  list 0 took 16 seconds in all, and splitting each pair's records again took 0.06. Each call is well
+  within the ticket's limit.
+
+### What else I tried, and found right
+- 2,200 random diagrams of 1 to 257 lists, and a choice from each, in an optimized build, against a
+  separate model in Python. The regions, overlaps, containments, redundant lists, `keys_in_at_least`,
+  nested queries and every field of a plan in my order all matched.
+- Callers of `select` were released with keys of Text, Int, u32, ranged types, optionals, tuples,
+  variants, bytes, arrays and records, even a record that holds a list of texts. So were those with
+  floats or Maps in their items, with four kinds of diagram at once, and with a key function that
+  fails, logs, counts its calls or uses `unicode`.
+- Several tasks choosing from one shared diagram, and a query nested 10,000 deep inside a task.
+- A caller released as a Python library, where `select`'s two failures arrive as different exceptions.
+- The demo's report, `stet release` of the package itself, and `stet prove deps` in a caller.
+- Large items, long keys that differ only in the middle, grids of tuple keys, one key repeated 18
+  million times, and 2,000 lists that are nested, identical or each missing one key. `select` and
+  plans took at most about as long as `split`. `containments()` took 14 seconds on the last of those,
+  and `overlaps()` took 9, which is the slowness on near copies that's noted above.
