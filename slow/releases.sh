@@ -1,0 +1,13 @@
+#!/bin/sh
+# Releases more programs than the gate has time for. Run it from the package's folder after a change
+# to a claim or a proof.
+. test/helpers/caller.sh
+
+# The README's second example goes before the brace that ends the first one's main.
+{ example 1 | sed '$d'; echo; example 2; echo "}"; } | expect_release "$first_output
+[1]: bob@x.org
+[0]: cy@x.org dee@x.org
+3"
+
+claimed_plan '"{number}"'
+claimed_plan '("{number}", number)'
