@@ -11,3 +11,9 @@
 
 claimed_plan '"{number}"'
 claimed_plan '("{number}", number)'
+
+# This claim rests on those of every call, so each release has to prove them for its kind of key.
+no_panics='claim never panics except ["deep recursion"]'
+for key in 'number' '"{number}"' 'Entry { number }' '(number > 1, u8.wrap(number))' 'u8.of(number)'; do
+  every_call "$key" "$no_panics"
+done

@@ -57,3 +57,34 @@ fn lists_to_retire(lists: [List<Int>], candidates: List<Size>) -> List<Size> {
 fn main() { Console.print("{lists_to_retire([[1, 2], [2], [3]], [1, 2])}") }
 END
 }
+
+# Usage: every_call KEY [CLAIM], where KEY is an expression that makes a key from `number`.
+every_call() {
+  expect_release "2 keys, and 1 retired" <<END
+import team/venn { PlanRequest, Query }
+
+data Entry { number: Int }
+
+fn ask_everything(lists: [List<Entry>], query: Query, request: PlanRequest) -> Text {
+  require lists.size >= 2
+  ${2:-}
+
+  diagram = venn.split(lists, (Entry { number }) => $1).select([1, 0])
+  for region in diagram.regions {
+    for key in region.keys { _ = (region.involves(0), diagram.lists_of(key), diagram.item(key)) }
+  }
+
+  _ = (diagram.distinct_count(0), diagram.overlap(0, 1), diagram.overlaps_with(0))
+  _ = (diagram.overlaps(), diagram.is_within(0, 1), diagram.containments())
+  _ = (diagram.is_redundant(0), diagram.redundant_lists(), diagram.keys_in_at_least(2))
+  _ = (diagram.items_matching(query), diagram.count_matching(query))
+  "{diagram.key_count()} keys, and {diagram.plan(request).retired.size} retired"
+}
+
+fn main() {
+  (one, two) = (Entry { number: 1 }, Entry { number: 2 })
+  request = PlanRequest { candidates: [0, 1], aim: :as_many_as_possible }
+  Console.print(ask_everything([[one], [one, two]], :in_list(0), request))
+}
+END
+}
