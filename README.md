@@ -188,9 +188,6 @@ read that one.
   for records with Text keys, where the key is the address in lower case or comes from any table of
   aliases. `split` is also covered for Int keys, with a key function that can fail. To have a rule
   proved for your own types, put a claim on your function that calls the package.
-- **The proofs about `plan` don't yet go through in a program that adds the package.** So if yours
-  calls `plan`, as the first example does, `stet prove` and `stet release` fail, even if it has no
-  claims of its own. `stet run` and `stet build` work. See REVIEWS.md.
 - They don't cover running out of memory, or a key function that panics, never ends or has effects.
 - They say nothing about how long a call takes.
 - `stet add` warns that the package has guards that could panic. Those are run-time checks on its

@@ -171,7 +171,16 @@ fn Venn.lists_to_retire(self, request: PlanRequest, needs: [List<Size>]) -> List
 fn in_first_places(lists: [Size]) -> Set<Size> {
   claim result.keys() == distinct(lists)
 
-  Set.of(lists)
+  // `Set.of` does the same, but the proof of its order may give out in a caller's program.
+  var firsts = Set<Size>()
+  for at, list in lists {
+    invariant firsts.keys() == distinct(lists[..at])
+
+    proof distinct_with(lists[..at], list)
+    firsts.add(list)
+  }
+
+  firsts
 }
 
 fn ascending(lists: Set<Size>) -> List<Size> {
@@ -368,12 +377,23 @@ pub spec fn Venn.is_safe(self, request: PlanRequest, retired: [Int]) -> Bool {
 
 // Whether the list has a needed key whose live lists are all candidates that could go alone.
 pub spec fn Venn.is_contested(self, request: PlanRequest, list: Int) -> Bool {
-  any key in @all_keys() {
-    @is_needed(request, key)
-      and @live_lists(request, [], key).has(list)
-      and every other in @live_lists(request, [], key) {
-        holds(request.candidates, other) and @is_safe(request, [other])
-      }
+  opaque
+
+  any key in @all_keys() { @is_contested_over(request, list, key) }
+}
+
+pub spec fn Venn.is_contested_over(self, request: PlanRequest, list: Int, key: K) -> Bool {
+  @is_needed(request, key)
+    and @live_lists(request, [], key).has(list)
+    and @are_free(request, @live_lists(request, [], key))
+}
+
+// Whether each of these lists is a candidate that could go alone.
+pub spec fn Venn.are_free(self, request: PlanRequest, lists: [Int]) -> Bool {
+  opaque
+
+  every list in lists {
+    holds(request.candidates, list) and @is_safe(request, [list])
   }
 }
 

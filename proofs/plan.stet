@@ -50,14 +50,11 @@ proof fn contested_by_keys<K: Key + Copy + Owned, T: Copy + Owned>(
 
   claim choose.contested_among(order, needs).size == venn.contested_count(request)
 
-  prove every list in order {
-    choose.is_safe(needs, [list]) == venn.is_safe(request, [list])
-  } by {
-    safe_by_needs(venn, request, needs, [list])
-  }
-
+  // In one step, this needs a long search, which may give out in a caller's program.
   prove every list in order {
     choose.is_contested(order, needs, list) == venn.is_contested(request, list)
+  } by {
+    contested_by_a_key(venn, request, needs, list)
   }
 
   count_same(
@@ -65,6 +62,55 @@ proof fn contested_by_keys<K: Key + Copy + Owned, T: Copy + Owned>(
     list => choose.is_contested(order, needs, list),
     list => venn.is_contested(request, list),
   )
+}
+
+proof fn contested_by_a_key<K: Key + Copy + Owned, T: Copy + Owned>(
+  venn: Venn<K, T>,
+  request: PlanRequest,
+  needs: [List<Int>],
+  list: Int,
+) {
+  require venn.has_needs(request, needs)
+
+  spec order = distinct(request.candidates)
+
+  claim choose.is_contested(order, needs, list) == venn.is_contested(request, list)
+
+  // A key that makes the list contested gives such a need.
+  prove every key in venn.all_keys() {
+    if venn.is_contested_over(request, list, key) { choose.is_contested(order, needs, list) }
+  } by {
+    free_by_needs(venn, request, needs, venn.live_lists(request, [], key))
+  }
+
+  // And such a need comes from such a key.
+  prove every need in needs {
+    if need.has(list) and every other in need { choose.is_free(order, needs, other) } {
+      any key in venn.all_keys() { venn.is_contested_over(request, list, key) }
+    }
+  } by {
+    free_by_needs(venn, request, needs, need)
+  }
+}
+
+proof fn free_by_needs<K: Key + Copy + Owned, T: Copy + Owned>(
+  venn: Venn<K, T>,
+  request: PlanRequest,
+  needs: [List<Int>],
+  lists: [Int],
+) {
+  require venn.has_needs(request, needs)
+
+  spec order = distinct(request.candidates)
+
+  claim venn.are_free(request, lists) == every list in lists { choose.is_free(order, needs, list) }
+
+  prove every list in lists {
+    choose.is_free(order, needs, list)
+      == (holds(request.candidates, list) and venn.is_safe(request, [list]))
+  } by {
+    safe_by_needs(venn, request, needs, [list])
+  }
 }
 
 // The lists that come before a candidate's first place come before each of its places.
