@@ -11,6 +11,8 @@
 
 claimed_plan '"{number}"'
 claimed_plan '("{number}", number)'
+planned_rows Text '["ann", "lee"]' '["bob", "ray"]'
+planned_rows Int '[1, 2]' '[2, 1]'
 
 # This claim rests on those of every call, so each release has to prove them for its kind of key.
 no_panics='claim never panics except ["deep recursion"]'

@@ -88,3 +88,32 @@ fn main() {
 }
 END
 }
+
+# Usage: chosen_rows CELL FIRST SECOND, where the last two are rows whose cells have the type CELL.
+chosen_rows() {
+  expect_release "2" <<END
+import team/venn
+
+fn main() {
+  lists: List<List<List<$1>>> = [[$2], [$2, $3]]
+  Console.print("{venn.split(lists, row => row).select([1]).key_count()}")
+}
+END
+}
+
+# Usage: planned_rows CELL FIRST SECOND, as for chosen_rows.
+planned_rows() {
+  expect_release "2 keys; retires [0]; keeps [1] for both rows: true" <<END
+import team/venn { PlanRequest }
+
+fn main() {
+  lists: List<List<List<$1>>> = [[$2], [$2, $3]]
+  diagram = venn.split(lists, row => row)
+  plan = diagram.plan(PlanRequest { candidates: [0, 1], aim: :as_many_as_possible })
+  count = diagram.select([1]).key_count()
+  (retired, kept) = (plan.retired.map(each => each.list), plan.kept.map(each => each.list))
+  has_both = plan.kept[0].keys == lists[1]
+  Console.print("{count} keys; retires {retired}; keeps {kept} for both rows: {has_both}")
+}
+END
+}
