@@ -16,6 +16,11 @@ planned_rows Int '[1, 2]' '[2, 1]'
 
 # This claim rests on those of every call, so each release has to prove them for its kind of key.
 no_panics='claim never panics except ["deep recursion"]'
-for key in 'number' '"{number}"' 'Entry { number }' '(number > 1, u8.wrap(number))' 'u8.of(number)'; do
-  every_call "$key" "$no_panics"
-done
+every_call 'number' "$no_panics"
+every_call '"{number}"' "$no_panics"
+every_call 'Entry { number }' "$no_panics"
+every_call '(number > 1, u8.of(number))' "$no_panics"
+every_call '["{number}"].list()' "$no_panics"
+every_call '[[number].list()].list()' "$no_panics"
+every_call '[Entry { number }].list()' "$no_panics"
+every_call '[[number].list(), [0].list()]' "$no_panics"
