@@ -29,7 +29,25 @@ pub fn Venn.select(self, chosen: [Size]) -> Venn<K, T> fails NoSuchList | ListCh
   }
 
   check_choice(chosen, @list_count)
-  group(@sightings_on(chosen), chosen.size, proof_only(picked(@source, chosen)))
+  group(@sightings_on(chosen), chosen.size, @source_of(chosen))
+}
+
+// Returns the chosen lists' keys, for the proofs. A proof-only list may be of any size, so a key in
+// `source` that's a list isn't known to be one that code could hold, as the same key in `members`
+// is.
+fn Venn.source_of(self, chosen: [Size]) -> ProofOnly<List<List<K>>> {
+  proved require all_exist(chosen, @list_count)
+
+  claim result == picked(@source, chosen)
+
+  spec var source = List<List<K>>()
+  for done, list in chosen {
+    invariant source == picked(@source, chosen[..done])
+
+    spec source = source + [looked_up(@source[list], @members.keys())]
+  }
+
+  proof_only(source)
 }
 
 fn check_choice(chosen: [Size], list_count: Size) fails NoSuchList | ListChosenTwice {

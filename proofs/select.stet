@@ -10,6 +10,15 @@ spec fn places_in(chosen: [Int], lists: [Int]) -> [Int] {
   places_in(chosen[..chosen.size - 1], lists) + if lists.has(last) { [chosen.size - 1] } else { [] }
 }
 
+// The same keys, each taken from `known`.
+spec fn looked_up<K: Exact + Equal>(keys: [K], known: [K]) -> [K] {
+  require every key in keys { known.has(key) }
+
+  claim result == keys
+
+  keys.map(key => known[known.find_where(each => each == key) else 0])
+}
+
 // A key's lists in the new diagram are the places of the lists that it had.
 proof fn places_of_key<K: Exact + Equal>(source: [List<K>], chosen: [Int], key: K) {
   require all_exist(chosen, source.size)
