@@ -1,0 +1,80 @@
+// Checks that a question about a few small lists is about as quick however large the rest is, by
+// asking it of two diagrams that only differ in that.
+import random
+import venn { Query, Venn }
+
+// The first lists are small, the next are large, and the many others give the large ones' keys
+// regions of their own.
+const small_count = 3
+const named_count = 7
+
+fn diagram_of(people: Size) -> Venn<Int, Int> {
+  var rng = random.new(1)
+  numbers = List.filled_by(people, number => number)
+  small = List.filled_by(small_count, _ => List.filled_by(20, _ => rng.below(100)))
+  large =
+    List.filled_by(named_count - small_count, at => { numbers.filter(_ => rng.below(at + 1) == 0) })
+
+  venn.split(small + large + numbers.map(number => [number].list()), number => number)
+}
+
+data Diagrams { modest: Venn<Int, Int>, huge: Venn<Int, Int> }
+
+// A busy machine can hold up any one try, so this gives the quickest.
+fn time_of<R: Owned, E>(work: fn() -> R fails E) -> Duration fails E {
+  var quickest = 1h
+  for _ in 0..10 {
+    start = Clock.monotonic()
+    for _ in 0..10 { _ = work() }
+    quickest = min(quickest, Clock.monotonic() - start)
+  }
+
+  quickest
+}
+
+// The huge diagram is 200 times as large, so a call that looks through it is far over the limit.
+fn Diagrams.expect_alike<R: Owned, E>(self, title: Str, ask: fn(Venn<Int, Int>) -> R fails E)
+    fails E {
+  (modest, huge) = (time_of(() => ask(@modest)), time_of(() => ask(@huge)))
+  if huge > modest * 10 + 10us {
+    panic("{title} went from {modest} to {huge} as the rest grew")
+  }
+}
+
+fn draw_query(edit rng: random.Rng, depth: Size) -> Query {
+  if depth == 0 { return :in_list(rng.below(named_count)) }
+
+  // allow(deep-input): The depth starts small, and each call has one less.
+  match rng.below(6) {
+    0 => :in_list(rng.below(named_count))
+    1 => :negated(draw_query(edit rng, depth - 1))
+    2 | 3 => :all_of(List.filled_by(2 + rng.below(2), _ => draw_query(edit rng, depth - 1)))
+    else => :any_of(List.filled_by(2 + rng.below(2), _ => draw_query(edit rng, depth - 1)))
+  }
+}
+
+// Whether the query is true of someone who's on the lists whose bits are set.
+fn is_true(query: Query, bits: Int) -> Bool {
+  match query {
+    :in_list(list) => ((bits >> list) & 1) == 1
+    :all_of(parts) => parts.all(part => is_true(part, bits))
+    :any_of(parts) => parts.any(part => is_true(part, bits))
+    :negated(part) => not is_true(part, bits)
+  }
+}
+
+// Whether nobody could match without being on a small list, whichever large ones they're on.
+fn is_confined(query: Query) -> Bool {
+  List
+    .filled_by(1 << (named_count - small_count), large => large << small_count)
+    .all(bits => not is_true(query, bits))
+}
+
+fn main() {
+  diagrams = Diagrams { modest: diagram_of(2_000), huge: diagram_of(400_000) }
+  var rng = random.new(2)
+  for query in List.filled_by(2_000, _ => draw_query(edit rng, 4)).filter(is_confined) {
+    diagrams.expect_alike("the count of {query}", diagram => diagram.count_matching(query))
+    diagrams.expect_alike("the items of {query}", diagram => diagram.items_matching(query))
+  }
+}
