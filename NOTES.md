@@ -25,6 +25,8 @@ There are none.
     for that place. Every other rule holds of that diagram too, for its own lists and numbers.
 13. The diagram that lists were chosen from answers everything as before.
 14. A choice of lists that names one twice is refused.
+15. A program that adds the package can be released, whichever calls it makes and whatever its keys
+    are, unless it forbids every panic in the packages that it calls.
 
 ## Other rules
 - A query that names a list that doesn't exist is refused whole, even if that part of it couldn't
@@ -40,4 +42,6 @@ There are none.
 - `keys_in_at_least` gives every key for a count of 1 or less.
 - An empty `:all_of` matches every key, and an empty `:any_of` matches none.
 - No list is reported as overlapping or being within itself by `overlaps()` or `containments()`.
+- A query is confined to some lists if nobody could match it without being on one of them, whatever
+  the lists hold. One whose answer only happens to be small may still visit every region.
 - A query may be nested to any depth that the stack holds.

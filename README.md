@@ -72,8 +72,12 @@ The number of lists has no limit, and `split` takes time in proportion to the nu
 5 seconds and 1.5 GB for nine lists of a million addresses each. `overlaps()` and `containments()`
 skip the pairs of lists that share no key.
 
-An "or" or an "and" of many lists, with or without a "not" on each, takes little longer than a short
-one. But an "or" of many "and"s, or an "and" of many "or"s, may try each of them on each region,
+A short query that confines its answer to a few small lists, such as "in this group and not opted
+out", is quick however large the rest is, and however it's written. So you can ask one for each of
+many lists. Any other query visits every region, as does one of over 1,000 parts.
+
+An "or" or an "and" of many lists, with or without a "not" on each, takes little longer than that
+visit. But an "or" of many "and"s, or an "and" of many "or"s, may try each of them on each region,
 which took 0.3 seconds for 100 of them and 300,000 regions. Queries are worked out by recursion, so
 give a long "or" to one `:any_of` in place of nesting it.
 

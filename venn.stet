@@ -6,7 +6,7 @@
 
 pub module
 
-part plan, select, proofs/plan, proofs/select, proofs/venn
+part narrow, plan, select, proofs/narrow, proofs/plan, proofs/select, proofs/venn
 
 // The keys that are in all of `lists`, and in no other list.
 pub type Region<K: Key + Owned> {
@@ -603,19 +603,22 @@ pub fn Venn.items_matching(self, query: Query) -> List<T> fails NoSuchList {
   }
 
   query.check(@list_count)
-  filter = query.to_filter()
-  is_chosen = @regions.map(region => region.passes(filter))
+  regions = @regions_matching(query)
+  proof keys_by_regions(self, regions, lists => query.holds(lists))
+  if @have_few_keys(regions) { return @items_looked_up(regions) }
 
-  // Without these, the proof needs a long search.
-  prove every at, region in @regions { is_chosen[at] == query.holds(region.lists) }
-  prove every key in @all_keys() {
-    @regions[@members[key].region].lists == lists_with(@source, key)
+  var is_chosen = List.filled(@regions.size, false)
+  for done, at in regions {
+    invariant is_chosen.size == @regions.size
+    invariant every other, was_chosen in is_chosen { was_chosen == regions[..done].has(other) }
+
+    is_chosen[at] = true
   }
 
   proof filter_same(
     @all_keys(),
     key => is_chosen[@members[key].region],
-    key => query.holds(lists_with(@source, key)),
+    key => @is_in(regions, key),
   )
   @items_in(is_chosen)
 }
@@ -655,9 +658,10 @@ pub fn Venn.count_matching(self, query: Query) -> Int fails NoSuchList {
   claim if succeeds { result == @keys_matching(query).size }
 
   query.check(@list_count)
-  filter = query.to_filter()
+  regions = @regions_matching(query)
   proof count_by_regions(self, lists => query.holds(lists))
-  @regions.sum(region => if region.passes(filter) { region.keys.size } else { 0 })
+  proof sum_at(regions, @regions, region => query.holds(region.lists), region => region.keys.size)
+  regions.sum(at => @regions[at].keys.size)
 }
 
 // If an unknown list counted as empty, a slip in "not on the opt-out list" would match everyone.

@@ -42,6 +42,8 @@ fn Diagrams.expect_alike<R: Owned, E>(self, title: Str, ask: fn(Venn<Int, Int>) 
 }
 
 fn draw_query(edit rng: random.Rng, depth: Size) -> Query {
+  decreases depth
+
   if depth == 0 { return :in_list(rng.below(named_count)) }
 
   // allow(deep-input): The depth starts small, and each call has one less.

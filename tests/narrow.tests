@@ -1,0 +1,95 @@
+// A question about small lists takes a shortcut if the rest of the diagram is far larger, which it
+// never is in model.tests. So these check the answers by hand on diagrams that have a large rest.
+import random
+import venn { NoSuchList, Query, Venn }
+
+// The tag tells apart items that have the same id.
+data Item { id: Int, tag: Int }
+
+// These lists' sizes are on both sides of where the shortcuts stop. The questions name only them.
+const sizes = [0, 2, 4, 8, 16, 500, 2_000]
+
+// Each of the other lists has two ids, so that there are many regions, and some have several keys.
+fn draw_lists(edit rng: random.Rng) -> List<List<Item>> {
+  var lists = List<List<Item>>()
+  for size in sizes {
+    lists.push(List.filled_by(size, _ => Item {
+      id: rng.below(12 + size / 2),
+      tag: rng.below(999),
+    }))
+  }
+
+  rng.shuffle(edit lists)
+  lists + List.filled_by(1_200, at => List.filled_by(2, tag => Item { id: 2 * at + tag, tag }))
+}
+
+// The first item with each id, in the order in which they appear.
+fn firsts(lists: [List<Item>]) -> List<Item> {
+  var found = Map<Int, Item>()
+  for list in lists {
+    for item in list { _ = found.get_or_insert(item.id, item) }
+  }
+
+  found.values()
+}
+
+fn draw_query(edit rng: random.Rng, depth: Size) -> Query {
+  match if depth == 0 { 0 } else { rng.below(6) } {
+    0 => :in_list(rng.below(sizes.size))
+    1 => :negated(draw_query(edit rng, depth - 1))
+    2 | 3 => :all_of(List.filled_by(rng.below(4), _ => draw_query(edit rng, depth - 1)))
+    else => :any_of(List.filled_by(rng.below(4), _ => draw_query(edit rng, depth - 1)))
+  }
+}
+
+fn matches(ids: [Set<Int>], query: Query, id: Int) -> Bool {
+  match query {
+    :in_list(list) => ids[list].has(id)
+    :all_of(parts) => parts.all(part => matches(ids, part, id))
+    :any_of(parts) => parts.any(part => matches(ids, part, id))
+    :negated(part) => not matches(ids, part, id)
+  }
+}
+
+test "a query gives the same items in the same order when the rest is large" {
+  var rng = random.new(each(0..20))
+  lists = draw_lists(edit rng)
+  diagram = venn.split(lists, item => item.id)
+  ids = lists[..sizes.size].map(list => Set.of(list.map(item => item.id)))
+  everyone = firsts(lists)
+  for _ in 0..200 {
+    query = draw_query(edit rng, 1 + rng.below(4))
+    expected = everyone.filter(item => matches(ids, query, item.id))
+    expect diagram.items_matching(query) == expected
+    expect diagram.count_matching(query) == expected.size
+  }
+}
+
+// Splits the lists that the shortcuts were asked for with, and after them `rest` more that each
+// have a key of their own.
+fn letters(rest: Size) -> Venn<Text, Text> {
+  lists = ["d B a c", "c a b d e", "d a", "e", ""].map(list => list.words().map(word => Text(word)))
+  venn.split(lists + List.filled_by(rest, at => ["{at}"].list()), word => word.lower_ascii())
+}
+
+test "items come in the order of all the lists, and not of those that are named" {
+  diagram = letters(each(0, 1_000))
+  expect diagram.items_matching(:all_of([:in_list(1), :negated(:in_list(3))])).join(" ")
+    == "d B a c"
+  expect diagram.items_matching(:any_of([:in_list(3), :in_list(2), :in_list(1)])).join(" ")
+    == "d B a c e"
+}
+
+test "an \"or\" with a \"not\" isn't confined to the lists that it names" {
+  query: Query = :any_of([:in_list(3), :negated(:in_list(2))])
+  expect letters(0).items_matching(query).join(" ") == "B c e"
+  expect letters(1_000).count_matching(query) == 1_003
+}
+
+test "an empty list doesn't hide one that doesn't exist" {
+  query: Query = :all_of([:in_list(4), :in_list(9)])
+  expect letters(0).items_matching(query) fails NoSuchList { list: 9, list_count: 5 }
+  expect letters(0).count_matching(query) fails NoSuchList { list: 9, list_count: 5 }
+  expect "{NoSuchList { list: 9, list_count: 5 }}"
+    == "there is no list 9; lists count from 0 and the number of them is 5"
+}
