@@ -59,4 +59,8 @@ fn main() {
       panic("group 5 or group 10 has the wrong people")
     }
   }
+
+  expect_round("list 0's overlaps", 399_986, 500ms, group => diagram.overlap(everyone, group))
+  expect_round("the other way round", 399_986, 500ms, group => diagram.overlap(group, everyone))
+  if diagram.overlap(everyone, groups) != 10 { panic("the last group's overlap is wrong") }
 }
