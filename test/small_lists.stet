@@ -20,7 +20,7 @@ fn diagram_of(people: Size) -> Venn<Int, Int> {
 
 data Diagrams { modest: Venn<Int, Int>, huge: Venn<Int, Int> }
 
-// A busy machine can hold up any one try, so this gives the quickest.
+// Returns the quickest of several tries.
 fn time_of<R: Owned, E>(work: fn() -> R fails E) -> Duration fails E {
   var quickest = 1h
   for _ in 0..10 {
@@ -35,10 +35,13 @@ fn time_of<R: Owned, E>(work: fn() -> R fails E) -> Duration fails E {
 // The huge diagram is 200 times as large, so a call that looks through it is far over the limit.
 fn Diagrams.expect_alike<R: Owned, E>(self, title: Str, ask: fn(Venn<Int, Int>) -> R fails E)
     fails E {
-  (modest, huge) = (time_of(() => ask(@modest)), time_of(() => ask(@huge)))
-  if huge > modest * 10 + 10us {
-    panic("{title} went from {modest} to {huge} as the rest grew")
+  // A busy machine can hold up all the tries that are made within a few milliseconds.
+  for _ in 0..5 {
+    if time_of(() => ask(@huge)) <= time_of(() => ask(@modest)) * 10 + 10us { return }
+    _ = Timer.sleep(100ms)
   }
+
+  panic("{title} took over 10 times as long once the rest had grown")
 }
 
 fn draw_query(edit rng: random.Rng, depth: Size) -> Query {
@@ -78,5 +81,15 @@ fn main() {
   for query in List.filled_by(2_000, _ => draw_query(edit rng, 4)).filter(is_confined) {
     diagrams.expect_alike("the count of {query}", diagram => diagram.count_matching(query))
     diagrams.expect_alike("the items of {query}", diagram => diagram.items_matching(query))
+  }
+
+  // Each call that takes two lists is tried with a small one on either side.
+  for small in 0..small_count {
+    for other in 0..named_count {
+      for (a, b) in [(small, other), (other, small)] {
+        diagrams.expect_alike("the overlap of {a} and {b}", diagram => diagram.overlap(a, b))
+        diagrams.expect_alike("whether {a} is within {b}", diagram => diagram.is_within(a, b))
+      }
+    }
   }
 }
