@@ -70,7 +70,8 @@ A query is `:in_list(list)`, `:all_of([…])` for "and", `:any_of([…])` for "o
 
 The number of lists has no limit, and `split` takes time in proportion to the number of items: about
 5 seconds and 1.5 GB for nine lists of a million addresses each. `overlaps()` and `containments()`
-skip the pairs of lists that share no key.
+skip the pairs of lists that share no key. `overlap(a, b)` only looks through the smaller list's
+regions, whichever comes first.
 
 A short query that confines its answer to a few small lists, such as "in this group and not opted
 out", is quick however large the rest is, and however it's written. So you can ask one for each of

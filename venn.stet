@@ -335,10 +335,13 @@ pub fn Venn.overlap(self, first: Size, second: Size) -> Int {
   claim terminates
   claim result == @shared(first, second)
 
-  proof shared_by_regions(self, first, second)
-  @involving[first].sum(at => {
+  is_first_smaller = @involving[first].size <= @involving[second].size
+  (smaller, larger) = if is_first_smaller { (first, second) } else { (second, first) }
+  proof shared_by_regions(self, smaller, larger)
+  prove @shared(smaller, larger) == @shared(first, second)
+  @involving[smaller].sum(at => {
     region = @regions[at]
-    if region.involves(second) { region.keys.size } else { 0 }
+    if region.involves(larger) { region.keys.size } else { 0 }
   })
 }
 
