@@ -63,4 +63,11 @@ fn main() {
   expect_round("list 0's overlaps", 399_986, 500ms, group => diagram.overlap(everyone, group))
   expect_round("the other way round", 399_986, 500ms, group => diagram.overlap(group, everyone))
   if diagram.overlap(everyone, groups) != 10 { panic("the last group's overlap is wrong") }
+
+  expect_round("choosing a group and the next", 799_917, 2s, group => {
+    diagram.select([group, next(group)]).key_count()
+  })
+
+  pair = diagram.select([1, 2])
+  if pair.key_count() != 30 or pair.overlap(0, 1) != 10 { panic("the first pair is wrong") }
 }
