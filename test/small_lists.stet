@@ -92,4 +92,14 @@ fn main() {
       }
     }
   }
+
+  // So is each other call that's about small lists or their keys alone, and has a short answer.
+  choices: List<List<Size>> = [[], [0], [2, 0], [1, 2, 0]]
+  for chosen in choices {
+    diagrams.expect_alike("choosing {chosen}", diagram => diagram.select(chosen))
+  }
+
+  diagrams.expect_alike("a count", diagram => diagram.distinct_count(0))
+  diagrams.expect_alike("redundancy", diagram => diagram.is_redundant(0))
+  diagrams.expect_alike("a key", diagram => (diagram.lists_of(0).size, diagram.item(0) is none))
 }
