@@ -107,7 +107,8 @@ name, and needs neither the records nor the key function. To carry on from the e
 - Its keys stay in the order that they had, each with the item that it had, even if that came from a
   list that wasn't chosen.
 - The diagram that it came from is unchanged. You may choose no lists at all.
-- It takes at most about as long as `split` did, and less if few keys remain.
+- It takes at most about as long as `split` did. Choosing small lists takes about as long as splitting
+  just those would, however large the rest is.
 
 `select` fails with the first of these that applies. To tell them apart, catch the failure and write
 `match e { NoSuchList(missing) => …; ListChosenTwice(twice) => … }`.

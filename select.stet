@@ -29,7 +29,23 @@ pub fn Venn.select(self, chosen: [Size]) -> Venn<K, T> fails NoSuchList | ListCh
   }
 
   check_choice(chosen, @list_count)
-  group(@sightings_on(chosen), chosen.size, @source_of(chosen))
+  sightings = if @are_small(chosen) { @sightings_looked_up(chosen) } else { @sightings_on(chosen) }
+  group(sightings, chosen.size, @source_of(chosen))
+}
+
+// Whether these lists have few of the diagram's keys between them.
+fn Venn.are_small(self, lists: [Size]) -> Bool {
+  proved require all_exist(lists, @list_count)
+
+  var count = 0
+  for list in lists {
+    proof distinct_count_fits(self, list)
+    proof total_by_regions(self, list)
+    count += @distinct_count(list)
+    if not is_few(count, @members.size) { return false }
+  }
+
+  true
 }
 
 // Returns the chosen lists' keys, for the proofs. A proof-only list may be of any size, so a key in
@@ -58,7 +74,9 @@ fn check_choice(chosen: [Size], list_count: Size) fails NoSuchList | ListChosenT
 
   for list in chosen { check_exists(list, list_count) }
 
-  // With very many short lists, a Set would take longer than all of `split` did.
+  if is_few(chosen.size, list_count) and Set.of(chosen).size == chosen.size { return }
+
+  // With very many short lists chosen, a Set would take longer than all of `split` did.
   var is_seen = List.filled(list_count, false)
   for at, list in chosen {
     invariant is_seen.size == list_count and chosen[..at].all_distinct(each => each)
@@ -139,6 +157,79 @@ fn Venn.places_by_region(self, chosen: [Size]) -> List<List<Size>> {
       }
 
       places[at].push(place)
+    }
+  }
+
+  places
+}
+
+// Returns what `sightings_on` does, and only visits the chosen lists' own regions and keys.
+fn Venn.sightings_looked_up(self, chosen: [Size]) -> Map<K, Sighting<T>> {
+  proved require all_exist(chosen, @list_count)
+
+  spec source = picked(@source, chosen)
+
+  claim result.keys() == @all_keys().filter(key => @is_on_any(chosen, key))
+  claim agrees(result, key => lists_with(source, key))
+  claim every key, sighting in result {
+    @members.get(key) is some(member) and identical(sighting.item, member.item)
+  }
+
+  places = @places_by_chosen_region(chosen)
+  regions = places.keys()
+  positions = @key_positions(regions)
+  proof chosen_keys(self, chosen, regions)
+  spec keys = @keys_in(regions)
+
+  var sightings = Map<K, Sighting<T>>()
+  for done, at in positions {
+    invariant sightings.keys() == keys[..done]
+    invariant every known, sighting in sightings { sighting.lists == lists_with(source, known) }
+    invariant every known, sighting in sightings {
+      @members.get(known) is some(seen) and identical(sighting.item, seen.item)
+    }
+
+    key = @members.key_at(at)
+    member = @members.value_at(at)
+    prove key == keys[done]
+    prove @is_in(regions, key) and not sightings.has(key)
+    prove places.has(member.region)
+    proof places_of_key(@source, chosen, key)
+    sightings.put(key, Sighting { item: member.item, lists: places[member.region] })
+  }
+
+  prove every key: K { sightings.has(key) == (lists_with(source, key).size > 0) } by {
+    places_of_key(@source, chosen, key)
+    prove sightings.has(key) == sightings.keys().has(key)
+    prove sightings.has(key) == @is_on_any(chosen, key)
+  }
+
+  sightings
+}
+
+// Returns what `places_by_region` does, without the regions that have no place.
+fn Venn.places_by_chosen_region(self, chosen: [Size]) -> Map<Size, List<Size>> {
+  proved require all_exist(chosen, @list_count)
+
+  claim every at, places in result { at < @regions.size and places.size > 0 }
+  claim every at, region in @regions { places_at(result, at) == places_in(chosen, region.lists) }
+
+  var places = Map<Size, List<Size>>()
+  for place, list in chosen {
+    invariant every at, each in places { at < @regions.size and each.size > 0 }
+    invariant every at, region in @regions {
+      places_at(places, at) == places_in(chosen[..place], region.lists)
+    }
+
+    for done, at in @involving[list] {
+      invariant every other, each in places { other < @regions.size and each.size > 0 }
+      invariant every other, region in @regions {
+        places_at(places, other)
+          == places_in(chosen[..place], region.lists)
+            + if @involving[list][..done].has(other) { [place] } else { [] }
+      }
+
+      places.get_or_insert(at, []).push(place)
     }
   }
 

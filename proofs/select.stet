@@ -33,3 +33,29 @@ proof fn filter_one_more<K: Exact + Equal>(keys: [K], done: Int, test: fn(K) -> 
     == keys[..done].filter(test) + if test(keys[done]) { [keys[done]] } else { [] }
   claim not keys[..done].filter(test).has(keys[done])
 }
+
+spec fn places_at(places: Map<Size, List<Size>>, region: Int) -> [Int] {
+  if places.get(region) is some(found) { found } else { [] }
+}
+
+// The keys of the regions that have a place are those that are on a chosen list.
+proof fn chosen_keys<K: Key + Copy + Owned, T: Copy + Owned>(
+  venn: Venn<K, T>,
+  chosen: [Int],
+  regions: [Int],
+) {
+  require every at, region in venn.regions {
+    regions.has(at) == (places_in(chosen, region.lists).size > 0)
+  }
+
+  claim venn.keys_in(regions) == venn.all_keys().filter(key => venn.is_on_any(chosen, key))
+  claim venn.keys_in(regions).all_distinct(key => key)
+
+  keys_by_regions(venn, regions, lists => places_in(chosen, lists).size > 0)
+  filter_same(
+    venn.all_keys(),
+    key => places_in(chosen, lists_with(venn.source, key)).size > 0,
+    key => venn.is_on_any(chosen, key),
+  )
+  filter_keeps_distinct(venn.all_keys(), key => venn.is_in(regions, key))
+}

@@ -1,7 +1,7 @@
 // A question about small lists takes a shortcut if the rest of the diagram is far larger, which it
 // never is in model.tests. So these check the answers by hand on diagrams that have a large rest.
 import random
-import venn { NoSuchList, Query, Venn }
+import venn { ListChosenTwice, NoSuchList, Query, Venn }
 
 // The tag tells apart items that have the same id.
 data Item { id: Int, tag: Int }
@@ -65,6 +65,27 @@ test "a query gives the same items in the same order when the rest is large" {
   }
 }
 
+test "a choice gives the same diagram when the rest is large" {
+  var rng = random.new(each(0..20))
+  lists = draw_lists(edit rng)
+  diagram = venn.split(lists, item => item.id)
+  ids = lists.map(list => Set.of(list.map(item => item.id)))
+  everyone = firsts(lists)
+  for _ in 0..50 {
+    var order = List.filled_by(sizes.size + 5, list => Size(list))
+    rng.shuffle(edit order)
+    chosen = order[..rng.below(7)]
+    places = List.filled_by(chosen.size, place => Size(place))
+    items = everyone.filter(item => chosen.any(list => ids[list].has(item.id)))
+    regions =
+      items.map(item => item.id).group_by(id => places.filter(place => ids[chosen[place]].has(id)))
+
+    few = diagram.select(chosen)
+    expect few.list_count == chosen.size and few.items_matching(:all_of([])) == items
+    expect few.regions.map(region => (region.lists, region.keys)) == regions.into_list()
+  }
+}
+
 // Splits the lists that the shortcuts were asked for with, and after them `rest` more that each
 // have a key of their own.
 fn letters(rest: Size) -> Venn<Text, Text> {
@@ -92,4 +113,16 @@ test "an empty list doesn't hide one that doesn't exist" {
   expect letters(0).count_matching(query) fails NoSuchList { list: 9, list_count: 5 }
   expect "{NoSuchList { list: 9, list_count: 5 }}"
     == "there is no list 9; lists count from 0 and the number of them is 5"
+}
+
+test "chosen lists keep the order and the items of all the lists" {
+  few = letters(each(0, 1_000)).select([3, 1])
+  expect few.regions.map(region => "{region.keys.join(" ")} on {region.lists}").join("; ")
+    == "d b a c on [1]; e on [0, 1]"
+  expect few.item("b") == "B"
+}
+
+test "a choice of a few among many lists is refused for a missing list, or else for a repeat" {
+  expect letters(1_000).select([3, 1, 1, 3]) fails ListChosenTwice { list: 1 }
+  expect letters(1_000).select([3, 3, 2_000]) fails NoSuchList { list: 2_000, list_count: 1_005 }
 }
