@@ -65,6 +65,11 @@ test "a query gives the same items in the same order when the rest is large" {
   }
 }
 
+test "a query gives the same answer on either side of the length that counts as short" {
+  parts = List.filled(each(990..1_010), Query.in_list(3))
+  expect letters(1_000).items_matching(:any_of(parts)) == ["e"]
+}
+
 test "a choice gives the same diagram when the rest is large" {
   var rng = random.new(each(0..20))
   lists = draw_lists(edit rng)
