@@ -662,8 +662,10 @@ pub fn Venn.count_matching(self, query: Query) -> Int fails NoSuchList {
 
   query.check(@list_count)
   regions = @regions_matching(query)
-  proof count_by_regions(self, lists => query.holds(lists))
-  proof sum_at(regions, @regions, region => query.holds(region.lists), region => region.keys.size)
+  proof count_at(self, regions, lists => query.holds(lists))
+
+  // Without this, the proof that the sum can't overflow may give out.
+  prove regions.sum(at => @regions[at].keys.size) <= @members.size
   regions.sum(at => @regions[at].keys.size)
 }
 

@@ -27,6 +27,20 @@ proof fn sum_at<T: Exact>(positions: [Int], items: [T], test: fn(T) -> Bool, f: 
   filter_sum(items, test, f)
 }
 
+// The regions that pass a test have as many keys between them as pass it.
+proof fn count_at<K: Key + Copy + Owned, T: Copy + Owned>(
+  venn: Venn<K, T>,
+  regions: [Int],
+  test: fn([Int]) -> Bool,
+) {
+  require are_positions_of(regions, venn.regions, region => test(region.lists))
+  claim regions.sum(at => venn.regions[at].keys.size)
+    == venn.all_keys().count(key => test(lists_with(venn.source, key)))
+
+  count_by_regions(venn, test)
+  sum_at(regions, venn.regions, region => test(region.lists), region => region.keys.size)
+}
+
 // Whether the key is in one of the regions at these positions.
 spec fn Venn.is_in(self, regions: [Int], key: K) -> Bool {
   @members.get(key) is some(member) and regions.has(member.region)
