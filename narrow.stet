@@ -30,10 +30,6 @@ fn Venn.regions_to_try(self, query: Query) -> List<Size> {
   if query.length_within(max_short_length) is some(length)
       and @narrowest_scope(query, [], 16 * length) is some(scope)
       and is_few(scope.cost, @regions.size) {
-    prove every region in @regions {
-      if query.holds(region.lists) { scope.has(region.lists) }
-    }
-
     return @regions_involving(scope.lists)
   }
 
@@ -103,8 +99,6 @@ fn Venn.positions_of_keys(self, region: Size) -> List<Size> {
   keys = @regions[region].keys
   proof keys_of_region(self, region)
   positions = keys.map(key => Size(@members.position(key) else panic("a region's key is unknown")))
-  prove every done, at in positions { at < @members.size and @all_keys()[at] == keys[done] }
-  prove every at, key in @all_keys() { positions.has(at) == keys.has(key) }
   positions
 }
 
@@ -182,10 +176,6 @@ fn Query.scope(self, answer: Bool, assumed: [(Size, Bool)], involving: [List<Siz
     :any_of(parts) | :all_of(parts) => {
       var narrowest: Scope? = none
       for part in parts {
-        invariant if narrowest is some(scope) {
-          scope.is_for(self, answer, assumed, involving.size)
-        }
-
         if part.scope(answer, assumed, involving) is some(scope) {
           narrowest = scope.or_narrower(narrowest)
         }

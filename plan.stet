@@ -176,6 +176,7 @@ fn in_first_places(lists: [Size]) -> Set<Size> {
   for at, list in lists {
     invariant firsts.keys() == distinct(lists[..at])
 
+    // This step keeps the search short.
     proof distinct_with(lists[..at], list)
     firsts.add(list)
   }

@@ -58,14 +58,6 @@ proof fn keys_of_region<K: Key + Copy + Owned, T: Copy + Owned>(venn: Venn<K, T>
   claim every key in venn.all_keys() {
     venn.regions[at].keys.has(key) == (venn.members[key].region == at)
   }
-
-  prove every key in venn.all_keys() {
-    venn.regions[at].keys.has(key) == (lists_with(venn.source, key) == venn.regions[at].lists)
-  }
-
-  prove every key in venn.all_keys() {
-    venn.regions[venn.members[key].region].lists == lists_with(venn.source, key)
-  }
 }
 
 // To find the keys whose lists pass a test, it's enough to test each region.
@@ -76,10 +68,6 @@ proof fn keys_by_regions<K: Key + Copy + Owned, T: Copy + Owned>(
 ) {
   require every at, region in venn.regions { regions.has(at) == test(region.lists) }
   claim venn.keys_in(regions) == venn.all_keys().filter(key => test(lists_with(venn.source, key)))
-
-  prove every key in venn.all_keys() {
-    venn.regions[venn.members[key].region].lists == lists_with(venn.source, key)
-  }
 
   filter_same(
     venn.all_keys(),

@@ -89,7 +89,7 @@ proof fn contested_by_a_key<K: Key + Copy + Owned, T: Copy + Owned>(
       any key in venn.all_keys() { venn.is_contested_over(request, list, key) }
     }
   } by {
-    free_by_needs(venn, request, needs, need)
+    free_by_needs(venn, request, needs, need)  // This step keeps the search short.
   }
 }
 

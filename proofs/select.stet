@@ -52,10 +52,5 @@ proof fn chosen_keys<K: Key + Copy + Owned, T: Copy + Owned>(
   claim venn.keys_in(regions).all_distinct(key => key)
 
   keys_by_regions(venn, regions, lists => places_in(chosen, lists).size > 0)
-  filter_same(
-    venn.all_keys(),
-    key => places_in(chosen, lists_with(venn.source, key)).size > 0,
-    key => venn.is_on_any(chosen, key),
-  )
   filter_keeps_distinct(venn.all_keys(), key => venn.is_in(regions, key))
 }
