@@ -30,7 +30,14 @@ pub fn Venn.select(self, chosen: [Size]) -> Venn<K, T> fails NoSuchList | ListCh
 
   check_choice(chosen, @list_count)
   sightings = if @are_small(chosen) { @sightings_looked_up(chosen) } else { @sightings_on(chosen) }
-  group(sightings, chosen.size, @source_of(chosen))
+  few = group(sightings, chosen.size, @source_of(chosen))
+
+  // Without this, the proof needs a long search, which may give out for a caller's own types.
+  prove every key, member in few.members {
+    @members.get(key) is some(was) and identical(member.item, was.item)
+  }
+
+  few
 }
 
 // Whether these lists have few of the diagram's keys between them.

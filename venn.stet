@@ -335,13 +335,23 @@ pub fn Venn.overlap(self, first: Size, second: Size) -> Int {
   claim terminates
   claim result == @shared(first, second)
 
-  is_first_smaller = @involving[first].size <= @involving[second].size
-  (smaller, larger) = if is_first_smaller { (first, second) } else { (second, first) }
-  proof shared_by_regions(self, smaller, larger)
-  prove @shared(smaller, larger) == @shared(first, second)
-  @involving[smaller].sum(at => {
+  if @involving[first].size <= @involving[second].size { return @overlap_from(first, second) }
+
+  prove @shared(second, first) == @shared(first, second)
+  @overlap_from(second, first)
+}
+
+// Counts an overlap by visiting the regions of `list`.
+fn Venn.overlap_from(self, list: Size, other: Size) -> Int {
+  require list < @list_count
+
+  claim never panics
+  claim result == @shared(list, other)
+
+  proof shared_by_regions(self, list, other)
+  @involving[list].sum(at => {
     region = @regions[at]
-    if region.involves(larger) { region.keys.size } else { 0 }
+    if region.involves(other) { region.keys.size } else { 0 }
   })
 }
 
@@ -663,9 +673,17 @@ pub fn Venn.count_matching(self, query: Query) -> Int fails NoSuchList {
   query.check(@list_count)
   regions = @regions_matching(query)
   proof count_at(self, regions, lists => query.holds(lists))
+  @count_in(regions)
+}
 
-  // Without this, the proof that the sum can't overflow may give out.
-  prove regions.sum(at => @regions[at].keys.size) <= @members.size
+// Returns how many keys these regions have.
+fn Venn.count_in(self, regions: [Size]) -> Int {
+  proved require every at in regions { at < @regions.size }
+  proved require regions.sum(at => @regions[at].keys.size) <= @members.size
+
+  claim never panics
+  claim result == regions.sum(at => @regions[at].keys.size)
+
   regions.sum(at => @regions[at].keys.size)
 }
 
