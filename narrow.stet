@@ -2,8 +2,8 @@
 
 part of venn
 
-// Whether it's quicker to look up this many things and sort them than to walk through all of them.
-fn is_few(count: Int, total: Size) -> Bool { count < total / 64 }
+// It's quicker to look up and sort fewer things than this than to walk through all of them.
+fn few_of(total: Size) -> Size { total / 64 }
 
 // Returns the positions of the regions whose keys match the query.
 fn Venn.regions_matching(self, query: Query) -> List<Size> {
@@ -29,7 +29,7 @@ fn Venn.regions_to_try(self, query: Query) -> List<Size> {
   // A step of working out a scope costs more than trying a region does, and mustn't outweigh it.
   if query.length_within(max_short_length) is some(length)
       and @narrowest_scope(query, [], 16 * length) is some(scope)
-      and is_few(scope.cost, @regions.size) {
+      and scope.cost < few_of(@regions.size) {
     return @regions_involving(scope.lists)
   }
 
@@ -103,10 +103,11 @@ fn Venn.positions_of_keys(self, region: Size) -> List<Size> {
 }
 
 fn Venn.have_few_keys(self, regions: [Size]) -> Bool {
-  var count = 0
+  var room = few_of(@members.size)
   for at in regions {
-    count += @regions[at].keys.size
-    if not is_few(count, @members.size) { return false }
+    count = @regions[at].keys.size
+    if count >= room { return false }
+    room -= count
   }
 
   true

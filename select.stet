@@ -44,20 +44,18 @@ pub fn Venn.select(self, chosen: [Size]) -> Venn<K, T> fails NoSuchList | ListCh
 fn Venn.are_small(self, lists: [Size]) -> Bool {
   proved require all_exist(lists, @list_count)
 
-  var count = 0
+  var room = few_of(@members.size)
   for list in lists {
-    proof distinct_count_fits(self, list)
-    proof total_by_regions(self, list)
-    count += @distinct_count(list)
-    if not is_few(count, @members.size) { return false }
+    count = @distinct_count(list)
+    if count >= room { return false }
+    room -= count
   }
 
   true
 }
 
 // Returns the chosen lists' keys, for the proofs. A proof-only list may be of any size, so a key in
-// `source` that's a list isn't known to be one that code could hold, as the same key in `members`
-// is.
+// `source` that holds a list isn't known to fit its type. So each is taken from `members` instead.
 fn Venn.source_of(self, chosen: [Size]) -> ProofOnly<List<List<K>>> {
   proved require all_exist(chosen, @list_count)
 
@@ -81,7 +79,7 @@ fn check_choice(chosen: [Size], list_count: Size) fails NoSuchList | ListChosenT
 
   for list in chosen { check_exists(list, list_count) }
 
-  if is_few(chosen.size, list_count) and Set.of(chosen).size == chosen.size { return }
+  if chosen.size < few_of(list_count) and Set.of(chosen).size == chosen.size { return }
 
   // With very many short lists chosen, a Set would take longer than all of `split` did.
   var is_seen = List.filled(list_count, false)
