@@ -69,13 +69,17 @@ A query is `:in_list(list)`, `:all_of([…])` for "and", `:any_of([…])` for "o
   wrong position picks everyone.
 
 The number of lists has no limit, and `split` takes time in proportion to the number of items: about
-5 seconds and 1.5 GB for nine lists of a million addresses each. `overlaps()` and `containments()`
-skip the pairs of lists that share no key. `overlap(a, b)` only looks through the smaller list's
-regions, whichever comes first.
+5 seconds and 1.5 GB for nine lists of a million addresses each. `overlap(a, b)` only looks through
+the list that has fewer regions, whichever comes first.
+
+`overlaps()` and `containments()` skip the pairs of lists that share no key, but **they may be slow
+where keys are on very many lists.** `overlaps()` took 28 seconds for 3,650 near copies of a list of
+5,000, and `containments()` took 43 for 100,000 lists that drew on just 100 keys.
 
 A short query that confines its answer to a few small lists, such as "in this group and not opted
-out", is quick however large the rest is, and however it's written. So you can ask one for each of
-many lists. Any other query visits every region, as does one of over 1,000 parts.
+out", is quick however large the rest is, in whichever order its parts are written. Asking one for
+each of 20,000 groups took under 0.1 seconds in all. Any other query may visit every region, and one
+of over 1,000 parts always does.
 
 An "or" or an "and" of many lists, with or without a "not" on each, takes little longer than that
 visit. But an "or" of many "and"s, or an "and" of many "or"s, may try each of them on each region,
@@ -107,8 +111,8 @@ name, and needs neither the records nor the key function. To carry on from the e
 - Its keys stay in the order that they had, each with the item that it had, even if that came from a
   list that wasn't chosen.
 - The diagram that it came from is unchanged. You may choose no lists at all.
-- It takes at most about as long as `split` did. Choosing small lists takes about as long as splitting
-  just those would, however large the rest is.
+- It takes at most about as long as `split` did. Choosing small lists is quick however large the rest
+  is: each of 20,000 groups beside the next took 0.15 seconds in all.
 
 `select` fails with the first of these that applies. To tell them apart, catch the failure and write
 `match e { NoSuchList(missing) => …; ListChosenTwice(twice) => … }`.
@@ -193,11 +197,15 @@ read that one.
 - They're checked for this folder's types and key functions, and not for yours. Every call is covered
   for records with Text keys, where the key is the address in lower case or comes from any table of
   aliases. `split` is also covered for Int keys, with a key function that can fail. To have a rule
-  proved for your own types, put a claim on your function that calls the package.
+  proved for your own types, put a claim on your function that calls the package. Even without one,
+  your release proves some of the package's claims again, which may take a minute the first time.
 - They don't cover running out of memory, or a key function that panics, never ends or has effects.
 - They say nothing about how long a call takes.
-- `stet add` warns that the package has guards that could panic. Those are run-time checks on its
-  indexes and sums. They stay in the built code, though the proofs above show that they never fail.
+- `stet add` warns that the package has guards and a `panic`. Those are run-time checks on its indexes,
+  lookups and sums. They stay in the built code, though the proofs above show that they never fail.
+- **A program that says `must not panic` can't be released,** since that forbids those guards too,
+  even in the packages that it calls. You can put `claim never panics` on a function of your own,
+  with `except ["deep recursion"]` if it makes a query or a plan.
 
 ### What's checked at run time
 If you give one of a `Venn`'s calls a list that doesn't exist, a query, a plan or `select` fails, and
@@ -212,5 +220,11 @@ check, and just says no.
 - That on 100,000 lists, the reports, long queries and plans that test/growth.stet tries each take no
   more than 20 times as long as `split`, and `select` no more than 3 times.
 - That a plan for 20 contested lists and a million keys takes under 30 seconds, in test/large.stet.
+- That a short query, an overlap or a choice that's confined to small lists takes at most 10 times as
+  long when the rest is 200 times as large, in test/small_lists.stet. One for each of 20,000 groups
+  takes under two seconds in all, in test/groups.stet.
+- That a program that adds the package can be released. The scripts test/release_*.sh release the
+  first example above, a program with a claim about its plan, two whose keys are rows, and one that
+  makes every call. slow/releases.sh tries more kinds of key, and isn't part of `stet test`.
 
 The tests also compare every call with a slow model, and run millions of items.

@@ -1,5 +1,8 @@
 # Reviews
 
+The four bugs below have been fixed, as has the slow `select`. The owner settled the other questions
+as the package stands, and README.md gives each as a limit.
+
 ## 2027-01-07, of commit fee3a45
 I found two bugs, and no wrong answer. Everything was tried from a separate program that added the
 package with `stet add`, on Stet 20270105-b000e3838.
