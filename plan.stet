@@ -103,7 +103,8 @@ fn Venn.reach_without(self, gone: List<Size>) -> Reach {
 fn Region.lists_without(self, gone: Set<Size>) -> List<Size> {
   claim result == except(@lists, gone.keys())
 
-  prove every list in @lists { gone.has(list) == holds(gone.keys(), list) }
+  // Without this, the proof needs a long search, which may give out for a caller's own types.
+  proof except_by_test(@lists, gone.keys(), list => not gone.has(list))
   @lists.filter(list => not gone.has(list))
 }
 

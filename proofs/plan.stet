@@ -263,6 +263,11 @@ proof fn same_gone<K: Key + Owned>(regions: [Region<K>], gone: [Int], same: [Int
   }
 }
 
+proof fn except_by_test(lists: [Int], gone: [Int], stays: fn(Int) -> Bool) {
+  require every list in lists { stays(list) == not gone.has(list) }
+  claim except(lists, gone) == lists.filter(stays)
+}
+
 proof fn same_except(lists: [Int], gone: [Int], same: [Int]) {
   require every list in lists { gone.has(list) == same.has(list) }
   claim except(lists, gone) == except(lists, same)

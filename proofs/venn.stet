@@ -135,6 +135,17 @@ proof fn shared_by_regions<K: Key + Copy + Owned, T: Copy + Owned>(
 
   indexed_sum(venn.regions, first, region => keys_in(region, second))
   count_by_regions(venn, lists => lists.has(first) and lists.has(second))
+
+  // Without this, the proof needs a long search, which may give out for a caller's own types.
+  sum_same(
+    venn.regions,
+    region => if region.lists.has(first) { keys_in(region, second) } else { 0 },
+    region => if region.lists.has(first) and region.lists.has(second) {
+      region.keys.size
+    } else {
+      0
+    },
+  )
 }
 
 // A list has at most all of the keys, so adding up its regions can't overflow.
