@@ -133,10 +133,18 @@ proof fn shared_by_regions<K: Key + Copy + Owned, T: Copy + Owned>(
   claim venn.involving[first].sum(at => keys_in(venn.regions[at], second))
     == venn.shared(first, second)
 
-  indexed_sum(venn.regions, first, region => keys_in(region, second))
+  // Each link is spelled out, since a long search may give out for a caller's own types.
   count_by_regions(venn, lists => lists.has(first) and lists.has(second))
-
-  // Without this, the proof needs a long search, which may give out for a caller's own types.
+  spec in_both = venn.regions.sum(
+    region => if region.lists.has(first) and region.lists.has(second) {
+      region.keys.size
+    } else {
+      0
+    }
+  )
+  prove venn.shared(first, second) == in_both
+  prove venn.involving[first] == regions_with(venn.regions, first)
+  indexed_sum(venn.regions, first, region => keys_in(region, second))
   sum_same(
     venn.regions,
     region => if region.lists.has(first) { keys_in(region, second) } else { 0 },
@@ -146,6 +154,7 @@ proof fn shared_by_regions<K: Key + Copy + Owned, T: Copy + Owned>(
       0
     },
   )
+  prove venn.involving[first].sum(at => keys_in(venn.regions[at], second)) == in_both
 }
 
 // A list has at most all of the keys, so adding up its regions can't overflow.
