@@ -26,7 +26,8 @@ There are none.
 13. The diagram that lists were chosen from answers everything as before.
 14. A choice of lists that names one twice is refused.
 15. A program that adds the package can be released, whichever calls it makes and whatever its keys
-    are, unless it forbids every panic in the packages that it calls.
+    are, unless it forbids every panic in the packages that it calls, or a claim of its own isn't
+    proved.
 
 ## Other rules
 - A query that names a list that doesn't exist is refused whole, even if that part of it couldn't

@@ -205,7 +205,8 @@ read that one.
   lookups and sums. They stay in the built code, though the proofs above show that they never fail.
 - **A program that says `must not panic` can't be released,** since that forbids those guards too,
   even in the packages that it calls. You can put `claim never panics` on a function of your own,
-  with `except ["deep recursion"]` if it makes a query or a plan.
+  with `except ["deep recursion"]` if it makes a query or a plan. That claim isn't yet proved if the
+  key is a fixed-size array of lists and the function calls `distinct_count` or `plan`.
 
 ### What's checked at run time
 If you give one of a `Venn`'s calls a list that doesn't exist, a query, a plan or `select` fails, and

@@ -23,4 +23,6 @@ every_call '(number > 1, u8.of(number))' "$no_panics"
 every_call '["{number}"].list()' "$no_panics"
 every_call '[[number].list()].list()' "$no_panics"
 every_call '[Entry { number }].list()' "$no_panics"
+
+# This one still fails: the sums in `distinct_count` and `share_out` aren't proved to fit for its key.
 every_call '[[number].list(), [0].list()]' "$no_panics"
