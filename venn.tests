@@ -1,12 +1,8 @@
 import sim
 import tasks
+import ./tests/helpers { of_words }
 
 data Person { email: Text, name: Text }
-
-// Splits lists that are written as words, each of which is its own key.
-fn of_words(lists: [Str]) -> Venn<Text, Text> {
-  split(lists.map(list => list.words().map(word => Text(word))), word => word)
-}
 
 test "keys are grouped by exactly the lists that have them" {
   venn = of_words(["ann bob cy dee", "cy bob eve", "eve"])

@@ -1,14 +1,9 @@
 // Checks that a question with a short answer stays quick when there are very many lists.
 import random
 import venn { PlanRequest, Query }
+import ./helpers/timing { time_of }
 
 const list_count = 100_000
-
-fn time_of<R: Owned, E>(work: fn() -> R fails E) -> Duration fails E {
-  start = Clock.monotonic()
-  _ = work()
-  Clock.monotonic() - start
-}
 
 // The limit comes from how long `split` took, so that it suits any machine. A call that's in
 // proportion to the lists is far under it, and one that tries every pair of them is far over.

@@ -2,6 +2,8 @@
 // asking it of two diagrams that only differ in that.
 import random
 import venn { Query, Venn }
+import ./helpers/queries { draw_query }
+import ./helpers/timing { best_batch_time }
 
 // The first lists are small, the next are large, and the many others give the large ones' keys
 // regions of their own.
@@ -20,42 +22,19 @@ fn diagram_of(people: Size) -> Venn<Int, Int> {
 
 data Diagrams { modest: Venn<Int, Int>, huge: Venn<Int, Int> }
 
-// Returns the quickest of several tries.
-fn time_of<R: Owned, E>(work: fn() -> R fails E) -> Duration fails E {
-  var quickest = 1h
-  for _ in 0..10 {
-    start = Clock.monotonic()
-    for _ in 0..10 { _ = work() }
-    quickest = min(quickest, Clock.monotonic() - start)
-  }
-
-  quickest
-}
-
 // The huge diagram is 200 times as large, so a call that looks through it is far over the limit.
 fn Diagrams.expect_alike<R: Owned, E>(self, title: Str, ask: fn(Venn<Int, Int>) -> R fails E)
     fails E {
   // A busy machine can hold up all the tries that are made within a few milliseconds.
   for _ in 0..5 {
-    if time_of(() => ask(@huge)) <= time_of(() => ask(@modest)) * 10 + 10us { return }
+    if best_batch_time(() => ask(@huge)) <= best_batch_time(() => ask(@modest)) * 10 + 10us {
+      return
+    }
+
     _ = Timer.sleep(100ms)
   }
 
   panic("{title} took over 10 times as long once the rest had grown")
-}
-
-fn draw_query(edit rng: random.Rng, depth: Size) -> Query {
-  decreases depth
-
-  if depth == 0 { return :in_list(rng.below(named_count)) }
-
-  // allow(deep-input): The depth starts small, and each call has one less.
-  match rng.below(6) {
-    0 => :in_list(rng.below(named_count))
-    1 => :negated(draw_query(edit rng, depth - 1))
-    2 | 3 => :all_of(List.filled_by(2 + rng.below(2), _ => draw_query(edit rng, depth - 1)))
-    else => :any_of(List.filled_by(2 + rng.below(2), _ => draw_query(edit rng, depth - 1)))
-  }
 }
 
 // Whether the query is true of someone who's on the lists whose bits are set.
@@ -78,7 +57,8 @@ fn is_confined(query: Query) -> Bool {
 fn main() {
   diagrams = Diagrams { modest: diagram_of(2_000), huge: diagram_of(400_000) }
   var rng = random.new(2)
-  for query in List.filled_by(2_000, _ => draw_query(edit rng, 4)).filter(is_confined) {
+  queries = List.filled_by(2_000, _ => draw_query(edit rng, named_count, min_parts: 2, depth: 4))
+  for query in queries.filter(is_confined) {
     diagrams.expect_alike("the count of {query}", diagram => diagram.count_matching(query))
     diagrams.expect_alike("the items of {query}", diagram => diagram.items_matching(query))
   }

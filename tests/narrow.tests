@@ -1,7 +1,9 @@
 // A question about small lists takes a shortcut if the rest of the diagram is far larger, which it
 // never is in model.tests. So these check the answers by hand on diagrams that have a large rest.
 import random
-import venn { ListChosenTwice, NoSuchList, Query, Venn }
+import venn { ListChosenTwice, NoSuchList, Query }
+import ../test/helpers/queries { draw_query }
+import ./helpers { letters }
 
 // The tag tells apart items that have the same id.
 data Item { id: Int, tag: Int }
@@ -33,15 +35,6 @@ fn firsts(lists: [List<Item>]) -> List<Item> {
   found.values()
 }
 
-fn draw_query(edit rng: random.Rng, depth: Size) -> Query {
-  match if depth == 0 { 0 } else { rng.below(6) } {
-    0 => :in_list(rng.below(sizes.size))
-    1 => :negated(draw_query(edit rng, depth - 1))
-    2 | 3 => :all_of(List.filled_by(rng.below(4), _ => draw_query(edit rng, depth - 1)))
-    else => :any_of(List.filled_by(rng.below(4), _ => draw_query(edit rng, depth - 1)))
-  }
-}
-
 fn matches(ids: [Set<Int>], query: Query, id: Int) -> Bool {
   match query {
     :in_list(list) => ids[list].has(id)
@@ -58,7 +51,7 @@ test "a query gives the same items in the same order when the rest is large" {
   ids = lists[..sizes.size].map(list => Set.of(list.map(item => item.id)))
   everyone = firsts(lists)
   for _ in 0..200 {
-    query = draw_query(edit rng, 1 + rng.below(4))
+    query = draw_query(edit rng, sizes.size, min_parts: 0, depth: 1 + rng.below(4))
     expected = everyone.filter(item => matches(ids, query, item.id))
     expect diagram.items_matching(query) == expected
     expect diagram.count_matching(query) == expected.size
@@ -89,13 +82,6 @@ test "a choice gives the same diagram when the rest is large" {
     expect few.list_count == chosen.size and few.items_matching(:all_of([])) == items
     expect few.regions.map(region => (region.lists, region.keys)) == regions.into_list()
   }
-}
-
-// Splits the lists that the shortcuts were asked for with, and after them `rest` more that each
-// have a key of their own.
-fn letters(rest: Size) -> Venn<Text, Text> {
-  lists = ["d B a c", "c a b d e", "d a", "e", ""].map(list => list.words().map(word => Text(word)))
-  venn.split(lists + List.filled_by(rest, at => ["{at}"].list()), word => word.lower_ascii())
 }
 
 test "items come in the order of all the lists, and not of those that are named" {

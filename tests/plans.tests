@@ -1,33 +1,13 @@
-// The cases that plans were asked for with, and the corners around them.
+// Plans on lists that are small enough to check by hand: both aims, references, ties and refusals.
 import venn {
   Aim, CandidateIsReference, Kept, NoSuchList, Plan, PlanRequest, Query, Retired, Share,
   TooManyContested, Venn,
 }
-
-// Splits lists that are written as words, each of which is its own key.
-fn of_words(lists: [Str]) -> Venn<Text, Text> {
-  venn.split(lists.map(list => list.words().map(word => Text(word))), word => word)
-}
-
-fn demo_lists() -> Venn<Text, Text> {
-  of_words([
-    "ann bob cy dee eve",  // 0 staff
-    "bob cy dee cy",       // 1 engineering
-    "eve fay",             // 2 design
-    "cy dee",              // 3 on_call
-    "ann bob",             // 4 managers
-    "ann eve fay gus",     // 5 social
-    "hal ida jo",          // 6 customers
-    "ida dee kit",         // 7 beta
-    "jo lee",              // 8 opted_out
-  ])
-}
+import ./helpers { demo_lists, of_words, words }
 
 fn up_to(count: Size) -> List<Size> { List.filled_by(count, at => at) }
 
-fn kept(list: Size, keys: Str) -> Kept<Text> {
-  Kept { list, keys: keys.words().map(word => Text(word)) }
-}
+fn kept(list: Size, keys: Str) -> Kept<Text> { Kept { list, keys: words(keys) } }
 
 // Each of `remaining` is a list, and how many keys it takes.
 fn retired(list: Size, remaining: [(Size, Int)], let_go: Int = 0) -> Retired {
@@ -108,8 +88,7 @@ test "a kept list's keys are in the order in which they first appear in any list
 }
 
 test "someone who's let go is given as the item that a search gives, even from a reference" {
-  lists: List<List<Text>> = [["Ann", "Bob"], ["cy", "ann"], ["ANN"]]
-  diagram = venn.split(lists, word => word.lower_ascii())
+  diagram = of_words(["Ann Bob", "cy ann", "ANN"])
   plan = diagram.plan(PlanRequest {
     candidates: [2, 1],
     references: [0],

@@ -1,24 +1,7 @@
-// The cases that choosing some of the lists was asked for with, and the corners around them.
+// Choices of lists that are small enough to check by hand: the new numbers, the keys' order and
+// items, and refusals.
 import venn { Kept, ListChosenTwice, NoSuchList, Plan, PlanRequest, Retired, Share, Venn }
-
-// Splits lists that are written as words, whose keys are those words in lower case.
-fn of_words(lists: [Str]) -> Venn<Text, Text> {
-  venn.split(lists.map(list => list.words().map(word => Text(word))), word => word.lower_ascii())
-}
-
-fn demo_lists() -> Venn<Text, Text> {
-  of_words([
-    "ann bob cy dee eve",  // 0 staff
-    "bob cy dee cy",       // 1 engineering
-    "Eve fay",             // 2 design
-    "cy dee",              // 3 on_call
-    "ann bob",             // 4 managers
-    "ann eve fay gus",     // 5 social
-    "hal ida jo",          // 6 customers
-    "ida dee kit",         // 7 beta
-    "jo lee",              // 8 opted_out
-  ])
-}
+import ./helpers { demo_lists, of_words }
 
 fn regions(diagram: Venn<Text, Text>) -> Text {
   diagram.regions.map(region => "{region.keys.join(" ")} on {region.lists}").join("; ")
