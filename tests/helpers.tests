@@ -1,5 +1,5 @@
-// The diagrams that several files of tests start from.
-import venn { Venn }
+// The diagrams that several files of tests start from, and short ways to write what they expect.
+import venn { Kept, Retired, Share, Venn }
 
 pub fn words(text: Str) -> List<Text> { text.words().map(word => Text(word)) }
 
@@ -34,4 +34,13 @@ pub fn with_rest(lists: [Str], rest: Size) -> Venn<Text, Text> {
 // empty list.
 pub fn letters(rest: Size) -> Venn<Text, Text> {
   with_rest(["d B a c", "c a b d e", "d a", "e", ""], rest)
+}
+
+pub fn up_to(count: Size) -> List<Size> { List.filled_by(count, at => at) }
+
+pub fn kept(list: Size, keys: Str) -> Kept<Text> { Kept { list, keys: words(keys) } }
+
+// Each of `remaining` is a list, and how many keys it takes.
+pub fn retired(list: Size, remaining: [(Size, Int)], let_go: Int = 0) -> Retired {
+  Retired { list, remaining: remaining.map(((heir, count)) => Share { list: heir, count }), let_go }
 }

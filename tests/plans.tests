@@ -1,18 +1,6 @@
 // Plans on lists that are small enough to check by hand: both aims, references, ties and refusals.
-import venn {
-  Aim, CandidateIsReference, Kept, NoSuchList, Plan, PlanRequest, Query, Retired, Share,
-  TooManyContested, Venn,
-}
-import ./helpers { demo_lists, of_words, words }
-
-fn up_to(count: Size) -> List<Size> { List.filled_by(count, at => at) }
-
-fn kept(list: Size, keys: Str) -> Kept<Text> { Kept { list, keys: words(keys) } }
-
-// Each of `remaining` is a list, and how many keys it takes.
-fn retired(list: Size, remaining: [(Size, Int)], let_go: Int = 0) -> Retired {
-  Retired { list, remaining: remaining.map(((heir, count)) => Share { list: heir, count }), let_go }
-}
+import venn { Aim, CandidateIsReference, NoSuchList, Plan, PlanRequest, TooManyContested, Venn }
+import ./helpers { demo_lists, kept, of_words, retired, up_to }
 
 fn retired_lists(plan: Plan<Text, Text>) -> List<Size> { plan.retired.map(each => each.list) }
 

@@ -1,9 +1,9 @@
 // A question about small lists takes a shortcut if the rest of the diagram is far larger, which it
 // never is in model.tests. So these check the answers by hand on diagrams that have a large rest.
 import random
-import venn { ListChosenTwice, NoSuchList, Query }
+import venn { ListChosenTwice, NoSuchList, Plan, PlanRequest, Query, TooManyContested }
 import ../test/helpers/queries { draw_query }
-import ./helpers { letters }
+import ./helpers { kept, letters, retired, up_to, with_rest }
 
 // The tag tells apart items that have the same id.
 data Item { id: Int, tag: Int }
@@ -116,4 +116,65 @@ test "chosen lists keep the order and the items of all the lists" {
 test "a choice of a few among many lists is refused for a missing list, or else for a repeat" {
   expect letters(1_000).select([3, 1, 1, 3]) fails ListChosenTwice { list: 1 }
   expect letters(1_000).select([3, 3, 2_000]) fails NoSuchList { list: 2_000, list_count: 1_005 }
+}
+
+test "a list that's both asked for and ruled out adds nobody" {
+  query: Query = :all_of([:any_of([:in_list(3), :in_list(0)]), :negated(:in_list(0))])
+  expect letters(each(0, 1_000)).items_matching(query) == ["e"]
+}
+
+test "a \"not\" of an \"or\" rules out each of its parts" {
+  query: Query = :negated(:any_of([:negated(:in_list(1)), :in_list(2)]))
+  expect letters(each(0, 1_000)).items_matching(query) == ["B", "c", "e"]
+}
+
+test "nobody is both on a list and off it, and everyone is one or the other" {
+  rest = each(0, 1_000)
+  diagram = letters(rest)
+  parts: List<Query> = [:in_list(2), :negated(:in_list(2))]
+  expect diagram.items_matching(:all_of(parts)).is_empty()
+  expect diagram.count_matching(:any_of(parts)) == 5 + rest
+}
+
+test "beside a small list, an empty \"or\" matches nobody and an empty \"and\" changes nothing" {
+  diagram = letters(each(0, 1_000))
+  expect diagram.items_matching(:all_of([:in_list(3), :any_of([])])).is_empty()
+  expect diagram.items_matching(:all_of([:in_list(3), :all_of([])])) == ["e"]
+}
+
+test "the reports on chosen lists use the new numbers" {
+  few = letters(each(0, 1_000)).select([3, 2, 1])
+  expect few.redundant_lists() == [0, 1] and few.keys_in_at_least(2) == ["d", "a", "e"]
+}
+
+test "a plan on chosen lists can let go of an item from a list that wasn't chosen" {
+  few = letters(each(0, 1_000)).select([3, 2, 1])
+  plan = few.plan(PlanRequest { candidates: [2, 1], who_matters: :in_list(1), aim: :in_my_order })
+  expect plan == Plan<Text, Text> {
+    retired: [retired(2, [(0, 1), (1, 2)], let_go: 2)],
+    kept: [kept(1, "d a")],
+    let_go: ["B", "c"],
+  }
+}
+
+test "a reference that's named twice counts once, and an empty list is retired" {
+  request = PlanRequest { candidates: [4, 2, 0], references: [1, 1], aim: :as_many_as_possible }
+  expect letters(each(0, 1_000)).plan(request) == Plan<Text, Text> {
+    retired: [retired(2, [(0, 2)]), retired(4, [])],
+    kept: [kept(0, "d b a c")],
+    let_go: [],
+  }
+}
+
+test "choosing twenty of 21 contested lists brings a plan within the limit" {
+  diagram = with_rest(List.filled(21, "a"), each(0, 1_000))
+  request = PlanRequest { candidates: up_to(21), aim: :as_many_as_possible }
+  expect diagram.plan(request) fails TooManyContested { count: 21 }
+
+  plan = diagram.select(up_to(21)[1..]).plan(PlanRequest { ..request, candidates: up_to(20) })
+  expect plan == Plan<Text, Text> {
+    retired: up_to(19).map(list => retired(list, [(19, 1)])),
+    kept: [kept(19, "a")],
+    let_go: [],
+  }
 }
