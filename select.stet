@@ -243,10 +243,6 @@ fn Venn.places_by_chosen_region(self, chosen: [Size]) -> Map<Size, List<Size>> {
 
 // The claims above are written in terms of these definitions, which are never compiled.
 
-pub spec fn all_exist(chosen: [Int], list_count: Int) -> Bool {
-  every list in chosen { 0 <= list < list_count }
-}
-
 // Whether this holds the true number of lists, and the first chosen list that isn't among them.
 pub spec fn NoSuchList.is_first_of(self, chosen: [Int], list_count: Int) -> Bool {
   @list_count == list_count

@@ -6,7 +6,8 @@
 
 pub module
 
-part narrow, plan, select, proofs/narrow, proofs/plan, proofs/select, proofs/venn
+part keys, plan, query, select
+part proofs/keys, proofs/plan, proofs/query, proofs/select, proofs/venn
 
 // The keys that are in all of `lists`, and in no other list.
 pub type Region<K: Key + Owned> {
@@ -52,10 +53,6 @@ pub data Overlap { first: Size, second: Size, count: Int }
 
 // Two different lists, where every key of `inner` is also in `outer`.
 pub data Containment { inner: Size, outer: Size }
-
-// A condition on the lists that a key is in. `all_of` is "and", `any_of` is "or" and `negated` is
-// "not". An empty `all_of` matches every key, and an empty `any_of` matches none.
-pub type Query = in_list(Size) | all_of(List<Query>) | any_of(List<Query>) | negated(Query)
 
 // A query, a request for a plan or a choice of lists named a list that the diagram doesn't have.
 pub data NoSuchList { list: Size, list_count: Size }
@@ -605,161 +602,8 @@ pub fn Venn.keys_in_at_least(self, count: Int) -> List<K> {
   keys
 }
 
-// Returns the first item for each key that matches the query.
-pub fn Venn.items_matching(self, query: Query) -> List<T> fails NoSuchList {
-  claim never panics except ["deep recursion"]
-  claim terminates
-  claim succeeds == query.fits(@list_count)
-  claim if fails problem { problem.is_about(query, @list_count) }
-  claim if succeeds {
-    identical(result, @keys_matching(query).map(key => @members[key].item))
-  }
-
-  query.check(@list_count)
-  regions = @regions_matching(query)
-  proof keys_by_regions(self, regions, lists => query.holds(lists))
-  if @have_few_keys(regions) { return @items_looked_up(regions) }
-
-  var is_chosen = List.filled(@regions.size, false)
-  for done, at in regions {
-    invariant is_chosen.size == @regions.size
-    invariant every other, was_chosen in is_chosen { was_chosen == regions[..done].has(other) }
-
-    is_chosen[at] = true
-  }
-
-  proof filter_same(
-    @all_keys(),
-    key => is_chosen[@members[key].region],
-    key => @is_in(regions, key),
-  )
-  @items_in(is_chosen)
-}
-
-// Returns the first item for each key of the chosen regions.
-fn Venn.items_in(self, is_chosen: [Bool]) -> List<T> {
-  proved require is_chosen.size == @regions.size
-
-  claim identical(
-    result,
-    @all_keys().filter(key => is_chosen[@members[key].region]).map(key => @members[key].item),
-  )
-
-  var items = List<T>()
-  spec var done = 0
-  for _, member in @members {
-    invariant identical(
-      items,
-      @all_keys()[..done]
-        .filter(key => is_chosen[@members[key].region])
-        .map(key => @members[key].item),
-    )
-
-    spec done += 1
-    if is_chosen[member.region] { items.push(member.item) }
-  }
-
-  items
-}
-
-// Returns how many keys match the query, without visiting them.
-pub fn Venn.count_matching(self, query: Query) -> Int fails NoSuchList {
-  claim never panics except ["deep recursion"]
-  claim terminates
-  claim succeeds == query.fits(@list_count)
-  claim if fails problem { problem.is_about(query, @list_count) }
-  claim if succeeds { result == @keys_matching(query).size }
-
-  query.check(@list_count)
-  regions = @regions_matching(query)
-  proof count_at(self, regions, lists => query.holds(lists))
-  @count_in(regions)
-}
-
-// Returns how many keys these regions have.
-fn Venn.count_in(self, regions: [Size]) -> Int {
-  proved require every at in regions { at < @regions.size }
-  proved require regions.sum(at => @regions[at].keys.size) <= @members.size
-
-  claim never panics
-  claim result == regions.sum(at => @regions[at].keys.size)
-
-  regions.sum(at => @regions[at].keys.size)
-}
-
-// If an unknown list counted as empty, a slip in "not on the opt-out list" would match everyone.
-fn Query.check(self, list_count: Size) fails NoSuchList {
-  claim succeeds == @fits(list_count)
-  claim if fails problem { problem.is_about(self, list_count) }
-
-  match self {
-    :in_list(list) => check_exists(list, list_count)
-    :all_of(parts) | :any_of(parts) => for part in parts { part.check(list_count) }
-    :negated(part) => part.check(list_count)
-  }
-}
-
 fn check_exists(list: Size, list_count: Size) fails NoSuchList {
   if list >= list_count { fail NoSuchList { list, list_count } }
-}
-
-// A query with the lists of each long "or" or "and" gathered into sets, so that a region needn't be
-// tested against them one by one. A key passes if it's in any list of `inside`, or is missing from
-// any list of `outside`, or fails any filter of `failing`.
-type Filter { inside: Set<Size> = Set(), outside: Set<Size> = Set(), failing: List<Filter> = [] }
-
-fn Query.to_filter(self) -> Filter {
-  claim every lists: List<Size> { result.holds(lists) == @holds(lists) }
-
-  var filter = Filter {}
-  filter.allow(self, true)
-  filter
-}
-
-// Also lets through the keys for which the query has this answer.
-fn Filter.allow(edit self, query: Query, answer: Bool) {
-  claim every lists: List<Size> {
-    @holds(lists) == ((old self).holds(lists) or query.holds(lists) == answer)
-  }
-
-  match query {
-    :in_list(list) => if answer { @inside.add(list) } else { @outside.add(list) }
-    :negated(part) => @allow(part, not answer)
-
-    // One part is enough to make an "or" true, or an "and" false.
-    :any_of(parts) if answer => @allow_each(parts, true)
-    :all_of(parts) if not answer => @allow_each(parts, false)
-
-    // Otherwise no part may have the opposite answer.
-    :any_of(parts) | :all_of(parts) => {
-      var opposite = Filter {}
-      opposite.allow_each(parts, not answer)
-      @failing.push(opposite)
-    }
-  }
-}
-
-fn Filter.allow_each(edit self, parts: [Query], answer: Bool) {
-  claim every lists: List<Size> {
-    @holds(lists) == ((old self).holds(lists) or parts.any(part => part.holds(lists) == answer))
-  }
-
-  for part in parts { @allow(part, answer) }
-}
-
-fn Region.passes(self, filter: Filter) -> Bool {
-  claim result == filter.holds(@lists)
-
-  is_inside = if filter.inside.size < @lists.size {
-    filter.inside.any(list => @involves(list))
-  } else {
-    @lists.any(list => filter.inside.has(list))
-  }
-
-  // `outside` has no repeats, so that search ends once it has used up the region's lists.
-  is_inside
-    or filter.outside.any(list => not @involves(list))
-    or filter.failing.any(other => not @passes(other))
 }
 
 // The claims above are written in terms of these definitions, which are never compiled.
@@ -775,6 +619,10 @@ pub spec fn pairs_ascend<P: Exact>(pairs: [P], lists_of: fn(P) -> (Int, Int)) ->
   every j in 0..pairs.size {
     every i in 0..j { lists_of(pairs[i]) < lists_of(pairs[j]) }
   }
+}
+
+pub spec fn all_exist(chosen: [Int], list_count: Int) -> Bool {
+  every list in chosen { 0 <= list < list_count }
 }
 
 // The positions of the lists that have this key.
@@ -814,49 +662,6 @@ pub spec fn Venn.has_own_key(self, list: Int) -> Bool {
   0 <= list < @source.size and any key in @source[list] {
     every other, keys in @source { other == list or not keys.has(key) }
   }
-}
-
-// Whether the query only names lists that exist.
-pub spec fn Query.fits(self, list_count: Int) -> Bool {
-  match self {
-    :in_list(list) => list < list_count
-    :all_of(parts) | :any_of(parts) => every part in parts { part.fits(list_count) }
-    :negated(part) => part.fits(list_count)
-  }
-}
-
-// Whether the query names this list anywhere.
-pub spec fn Query.names(self, list: Int) -> Bool {
-  match self {
-    :in_list(named) => named == list
-    :all_of(parts) | :any_of(parts) => any part in parts { part.names(list) }
-    :negated(part) => part.names(list)
-  }
-}
-
-// Whether this holds the true number of lists, and a list that the query names and isn't among
-// them.
-pub spec fn NoSuchList.is_about(self, query: Query, list_count: Int) -> Bool {
-  @list_count == list_count and @list >= list_count and query.names(@list)
-}
-
-// Whether the query is true of a key that's in just these lists.
-pub spec fn Query.holds(self, lists: [Int]) -> Bool {
-  match self {
-    :in_list(list) => lists.has(list)
-    :all_of(parts) => every part in parts { part.holds(lists) }
-    :any_of(parts) => any part in parts { part.holds(lists) }
-    :negated(part) => not part.holds(lists)
-  }
-}
-
-pub spec fn Venn.keys_matching(self, query: Query) -> [K] {
-  claim result.all_distinct(key => key)
-  claim every key in result {
-    @all_keys().has(key) and query.holds(lists_with(@source, key))
-  }
-
-  @all_keys().filter(key => query.holds(lists_with(@source, key)))
 }
 
 // The lists, one after another.

@@ -265,13 +265,6 @@ proof fn own_key_by_regions<K: Key + Copy + Owned, T: Copy + Owned>(venn: Venn<K
   regions_of_list(venn, list)
 }
 
-// Whether a key that's in just these lists passes the filter.
-spec fn Filter.holds(self, lists: [Int]) -> Bool {
-  (any list in @inside { lists.has(list) })
-    or (any list in @outside { not lists.has(list) })
-    or any other in @failing { not other.holds(lists) }
-}
-
 proof fn one_with_lists<K: Key + Owned>(regions: [Region<K>], lists: [Int]) {
   require regions.all_distinct(region => region.lists)
   claim regions.count(region => region.lists == lists)

@@ -1,0 +1,101 @@
+// Gets the keys or the items of some regions, in the diagram's order, for queries, plans and
+// `select`.
+
+part of venn
+
+// It's quicker to look up and sort fewer things than this than to walk through all of them.
+fn few_of(total: Size) -> Size { total / 64 }
+
+// Returns the first item for each key of the chosen regions.
+fn Venn.items_in(self, is_chosen: [Bool]) -> List<T> {
+  proved require is_chosen.size == @regions.size
+
+  claim identical(
+    result,
+    @all_keys().filter(key => is_chosen[@members[key].region]).map(key => @members[key].item),
+  )
+
+  var items = List<T>()
+  spec var done = 0
+  for _, member in @members {
+    invariant identical(
+      items,
+      @all_keys()[..done]
+        .filter(key => is_chosen[@members[key].region])
+        .map(key => @members[key].item),
+    )
+
+    spec done += 1
+    if is_chosen[member.region] { items.push(member.item) }
+  }
+
+  items
+}
+
+// Returns the first item for each key of these regions, as `items_in` does by walking every key.
+fn Venn.items_looked_up(self, regions: [Size]) -> List<T> {
+  proved require every at in regions { at < @regions.size }
+
+  claim identical(result, @keys_in(regions).map(key => @members[key].item))
+
+  positions = @key_positions(regions)
+  positions.map(at => @members.value_at(at).item)
+}
+
+// Returns the positions in `members` of these regions' keys, in ascending order.
+fn Venn.key_positions(self, regions: [Size]) -> List<Size> {
+  proved require every at in regions { at < @regions.size }
+
+  claim every at in result { at < @members.size }
+  claim result.map(at => @all_keys()[at]) == @keys_in(regions)
+
+  var found = List<Size>()
+  for done, at in regions {
+    invariant every position in found { position < @members.size }
+    invariant every position, key in @all_keys() {
+      found.has(position) == regions[..done].has(@members[key].region)
+    }
+
+    found.append(@positions_of_keys(at))
+  }
+
+  positions = sorted_once(found)
+  prove every at, key in @all_keys() { positions.has(at) == @is_in(regions, key) }
+  proof filter_at(positions, @all_keys(), key => @is_in(regions, key))
+  positions
+}
+
+// Returns the positions in `members` of one region's keys.
+fn Venn.positions_of_keys(self, region: Size) -> List<Size> {
+  proved require region < @regions.size
+
+  claim every at in result { at < @members.size }
+  claim every at, key in @all_keys() { result.has(at) == (@members[key].region == region) }
+
+  keys = @regions[region].keys
+  proof keys_of_region(self, region)
+  positions = keys.map(key => Size(@members.position(key) else panic("a region's key is unknown")))
+  positions
+}
+
+fn Venn.have_few_keys(self, regions: [Size]) -> Bool {
+  var room = few_of(@members.size)
+  for at in regions {
+    count = @regions[at].keys.size
+    if count >= room { return false }
+    room -= count
+  }
+
+  true
+}
+
+// Sorts the positions, and drops any repeats.
+fn sorted_once(take positions: List<Size>) -> List<Size> {
+  claim is_ascending(result)
+  claim every at in result { (old positions).has(at) }
+  claim every at in old positions { result.has(at) }
+
+  positions.sort()
+  positions.dedup()
+  positions
+}
