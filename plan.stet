@@ -506,38 +506,3 @@ pub spec fn Venn.is_lost(self, key: K, gone_before: [Int], gone_after: [Int]) ->
   except(lists_with(@source, key), gone_before).size > 0
     and except(lists_with(@source, key), gone_after).size == 0
 }
-
-// With either aim, no candidate that's kept could safely be retired as well.
-pub proof fn kept_is_needed<K: Key + Copy + Owned, T: Copy + Owned>(
-  venn: Venn<K, T>,
-  request: PlanRequest,
-  retired: [Int],
-  kept: Size,
-) {
-  require venn.meets_aim(request, retired), request.candidates.has(kept), not retired.has(kept)
-  claim not venn.is_safe(request, retired + [kept])
-
-  if request.aim == :in_my_order {
-    if request.candidates.find_where(list => list == kept) is some(at) {
-      fewer_is_safe(venn, request, request.retired_before(at, retired) + [kept], retired + [kept])
-    }
-  } else {
-    one_more_is_better(venn, request, retired, kept)
-  }
-}
-
-// With the second aim, no safe plan retires more.
-pub proof fn most_are_retired<K: Key + Copy + Owned, T: Copy + Owned>(
-  venn: Venn<K, T>,
-  request: PlanRequest,
-  retired: [Int],
-  other: List<Size>,
-) {
-  require venn.is_unbeaten(request, retired)
-  require other.all_distinct(list => list), every list in other { request.candidates.has(list) }
-  claim if venn.is_safe(request, other) { other.size <= retired.size }
-
-  order = distinct(request.candidates)
-  count_in_bounds(order, retired)
-  count_in_bounds(order, other)
-}
