@@ -6,13 +6,13 @@ part of venn
 // It's quicker to look up and sort fewer things than this than to walk through all of them.
 fn few_of(total: Size) -> Size { total / 64 }
 
-// Returns the first item for each key of the chosen regions.
-fn Venn.items_in(self, is_chosen: [Bool]) -> List<T> {
-  proved require is_chosen.size == @regions.size
+// Returns the first item for each key of the wanted regions.
+fn Venn.items_in(self, is_wanted: [Bool]) -> List<T> {
+  proved require is_wanted.size == @regions.size
 
   claim identical(
     result,
-    @all_keys().filter(key => is_chosen[@members[key].region]).map(key => @members[key].item),
+    @all_keys().filter(key => is_wanted[@members[key].region]).map(key => @members[key].item),
   )
 
   var items = List<T>()
@@ -21,12 +21,12 @@ fn Venn.items_in(self, is_chosen: [Bool]) -> List<T> {
     invariant identical(
       items,
       @all_keys()[..done]
-        .filter(key => is_chosen[@members[key].region])
+        .filter(key => is_wanted[@members[key].region])
         .map(key => @members[key].item),
     )
 
     spec done += 1
-    if is_chosen[member.region] { items.push(member.item) }
+    if is_wanted[member.region] { items.push(member.item) }
   }
 
   items

@@ -2,7 +2,7 @@
 
 part of venn
 
-import ./choose
+import ./retire
 
 // `in_my_order` takes each candidate in turn, and retires it if that's safe. `as_many_as_possible`
 // retires as many as any safe plan does, and breaks a tie by retiring the earlier candidate.
@@ -41,7 +41,7 @@ CandidateIsReference is Shown {
 }
 
 // The aim was `as_many_as_possible`, and `count` candidates were contested, which is more than 20.
-pub type TooManyContested = choose.TooManyContested
+pub type TooManyContested = retire.TooManyContested
 
 // Returns a safe plan that meets the request's aim.
 pub fn Venn.plan(self, request: PlanRequest) -> Plan<K, T>
@@ -159,8 +159,8 @@ fn Venn.lists_to_retire(self, request: PlanRequest, needs: [List<Size>]) -> List
   candidates = in_first_places(request.candidates)
   proof contested_by_keys(self, request, needs)
   retired = match request.aim {
-    :in_my_order => choose.in_order(candidates, needs)
-    :as_many_as_possible => choose.as_many_as_possible(candidates, needs)
+    :in_my_order => retire.in_order(candidates, needs)
+    :as_many_as_possible => retire.as_many_as_possible(candidates, needs)
   }
 
   lists = ascending(retired)
@@ -233,11 +233,11 @@ fn Venn.share_out(self, list: Size, after: Reach) -> Retired {
     invariant every _, count in counts { count > 0 }
     invariant every heir: Size {
       (counts.get(heir) else 0)
-        == @involving[list][..done].sum(each => keys_to(@regions[each], after.gone, heir))
+        == @involving[list][..done].sum(each => size_if_left_on(@regions[each], after.gone, heir))
     }
 
     invariant let_go >= 0
-      and let_go == @involving[list][..done].sum(each => keys_lost(@regions[each], after.gone))
+      and let_go == @involving[list][..done].sum(each => size_if_let_go(@regions[each], after.gone))
     invariant counts.values().sum() + let_go
       == @involving[list][..done].sum(each => @regions[each].keys.size)
 
@@ -429,7 +429,7 @@ pub spec fn PlanRequest.retired_before(self, at: Int, retired: [Int]) -> [Int] {
 pub spec fn Venn.is_unbeaten(self, request: PlanRequest, retired: [Int]) -> Bool {
   every other: List<Size> {
     if @is_safe(request, other) {
-      choose.is_as_good(distinct(request.candidates), retired, other)
+      retire.is_as_good(distinct(request.candidates), retired, other)
     }
   }
 }

@@ -22,20 +22,20 @@ pub fn Venn.items_matching(self, query: Query) -> List<T> fails NoSuchList {
   proof keys_by_regions(self, regions, lists => query.holds(lists))
   if @have_few_keys(regions) { return @items_looked_up(regions) }
 
-  var is_chosen = List.filled(@regions.size, false)
+  var is_wanted = List.filled(@regions.size, false)
   for done, at in regions {
-    invariant is_chosen.size == @regions.size
-    invariant every other, was_chosen in is_chosen { was_chosen == regions[..done].has(other) }
+    invariant is_wanted.size == @regions.size
+    invariant every other, was_wanted in is_wanted { was_wanted == regions[..done].has(other) }
 
-    is_chosen[at] = true
+    is_wanted[at] = true
   }
 
   proof filter_same(
     @all_keys(),
-    key => is_chosen[@members[key].region],
+    key => is_wanted[@members[key].region],
     key => @is_in(regions, key),
   )
-  @items_in(is_chosen)
+  @items_in(is_wanted)
 }
 
 // Returns how many keys match the query, without visiting them.
@@ -49,11 +49,11 @@ pub fn Venn.count_matching(self, query: Query) -> Int fails NoSuchList {
   query.check(@list_count)
   regions = @regions_matching(query)
   proof count_at(self, regions, lists => query.holds(lists))
-  @count_in(regions)
+  @key_count_in(regions)
 }
 
 // Returns how many keys these regions have.
-fn Venn.count_in(self, regions: [Size]) -> Int {
+fn Venn.key_count_in(self, regions: [Size]) -> Int {
   proved require every at in regions { at < @regions.size }
   proved require regions.sum(at => @regions[at].keys.size) <= @members.size
 

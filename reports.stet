@@ -82,7 +82,7 @@ fn Venn.count_overlaps(self, list: Size, edit counts: List<Int>) -> List<Size> {
     invariant counts.size == @list_count
     invariant are_counted(overlapping, counts)
     invariant every other in 0..@list_count {
-      counts[other] == @involving[list][..done].sum(each => keys_in(@regions[each], other))
+      counts[other] == @involving[list][..done].sum(each => size_if_on(@regions[each], other))
     }
 
     region = @regions[at]
@@ -98,7 +98,7 @@ fn Venn.count_overlaps(self, list: Size, edit counts: List<Int>) -> List<Size> {
       proof partial_overlap_fits(self, list, other, done + 1)
       prove not region.lists[..added].has(other)
       prove counts[other] + region.keys.size
-        == @involving[list][..done + 1].sum(each => keys_in(@regions[each], other))
+        == @involving[list][..done + 1].sum(each => size_if_on(@regions[each], other))
       if counts[other] == 0 { overlapping.push(other) }
       counts[other] += region.keys.size
     }

@@ -2,7 +2,7 @@
 
 part of venn
 
-import ../choose
+import ../retire
 
 // Whether `needs` has the live lists of each needed key, and nothing else.
 spec fn Venn.has_needs(self, request: PlanRequest, needs: [List<Int>]) -> Bool {
@@ -23,7 +23,7 @@ proof fn safe_by_needs<K: Key + Copy + Owned, T: Copy + Owned>(
   retired: [Int],
 ) {
   require venn.has_needs(request, needs)
-  claim choose.is_safe(needs, retired) == venn.is_safe(request, retired)
+  claim retire.is_safe(needs, retired) == venn.is_safe(request, retired)
 
   prove every key in venn.all_keys() {
     (venn.live_lists(request, retired, key).size > 0)
@@ -48,18 +48,18 @@ proof fn contested_by_keys<K: Key + Copy + Owned, T: Copy + Owned>(
 
   spec order = distinct(request.candidates)
 
-  claim choose.contested_among(order, needs).size == venn.contested_count(request)
+  claim retire.contested_among(order, needs).size == venn.contested_count(request)
 
   // In one step, this needs a long search, which may give out in a caller's program.
   prove every list in order {
-    choose.is_contested(order, needs, list) == venn.is_contested(request, list)
+    retire.is_contested(order, needs, list) == venn.is_contested(request, list)
   } by {
     contested_by_a_key(venn, request, needs, list)
   }
 
   count_same(
     order,
-    list => choose.is_contested(order, needs, list),
+    list => retire.is_contested(order, needs, list),
     list => venn.is_contested(request, list),
   )
 }
@@ -74,18 +74,18 @@ proof fn contested_by_a_key<K: Key + Copy + Owned, T: Copy + Owned>(
 
   spec order = distinct(request.candidates)
 
-  claim choose.is_contested(order, needs, list) == venn.is_contested(request, list)
+  claim retire.is_contested(order, needs, list) == venn.is_contested(request, list)
 
   // A key that makes the list contested gives such a need.
   prove every key in venn.all_keys() {
-    if venn.is_contested_over(request, list, key) { choose.is_contested(order, needs, list) }
+    if venn.is_contested_over(request, list, key) { retire.is_contested(order, needs, list) }
   } by {
     free_by_needs(venn, request, needs, venn.live_lists(request, [], key))
   }
 
   // And such a need comes from such a key.
   prove every need in needs {
-    if need.has(list) and every other in need { choose.is_free(order, needs, other) } {
+    if need.has(list) and every other in need { retire.is_free(order, needs, other) } {
       any key in venn.all_keys() { venn.is_contested_over(request, list, key) }
     }
   } by {
@@ -103,10 +103,10 @@ proof fn free_by_needs<K: Key + Copy + Owned, T: Copy + Owned>(
 
   spec order = distinct(request.candidates)
 
-  claim venn.are_free(request, lists) == every list in lists { choose.is_free(order, needs, list) }
+  claim venn.are_free(request, lists) == every list in lists { retire.is_free(order, needs, list) }
 
   prove every list in lists {
-    choose.is_free(order, needs, list)
+    retire.is_free(order, needs, list)
       == (holds(request.candidates, list) and venn.is_safe(request, [list]))
   } by {
     safe_by_needs(venn, request, needs, [list])
@@ -128,10 +128,10 @@ proof fn in_order_by_needs<K: Key + Copy + Owned, T: Copy + Owned>(
   needs: [List<Int>],
   retired: [Int],
 ) {
-  require venn.has_needs(request, needs), choose.is_safe(needs, retired)
+  require venn.has_needs(request, needs), retire.is_safe(needs, retired)
   require every turn, list in distinct(request.candidates) {
     retired.has(list)
-      or choose.is_last_left(needs, list, distinct(request.candidates)[..turn], retired)
+      or retire.is_last_left(needs, list, distinct(request.candidates)[..turn], retired)
   }
 
   claim venn.is_in_order(request, retired)
@@ -149,9 +149,9 @@ proof fn in_order_by_needs<K: Key + Copy + Owned, T: Copy + Owned>(
 
 // `tried` is the candidate at this place, and those before it that are retired.
 proof fn one_turn(candidates: [Size], needs: [List<Int>], retired: [Int], at: Int, tried: [Int]) {
-  require 0 <= at < candidates.size, choose.is_safe(needs, retired)
+  require 0 <= at < candidates.size, retire.is_safe(needs, retired)
   require every turn, list in distinct(candidates) {
-    retired.has(list) or choose.is_last_left(needs, list, distinct(candidates)[..turn], retired)
+    retired.has(list) or retire.is_last_left(needs, list, distinct(candidates)[..turn], retired)
   }
 
   require tried.has(candidates[at]),
@@ -160,7 +160,7 @@ proof fn one_turn(candidates: [Size], needs: [List<Int>], retired: [Int], at: In
     if retired.has(list) { tried.has(list) }
   }
 
-  claim retired.has(candidates[at]) == choose.is_safe(needs, tried)
+  claim retired.has(candidates[at]) == retire.is_safe(needs, tried)
 
   // What kept a candidate at its first place still keeps it at a later one.
   if distinct(candidates).find_where(each => each == candidates[at]) is some(turn) {
@@ -168,38 +168,39 @@ proof fn one_turn(candidates: [Size], needs: [List<Int>], retired: [Int], at: In
   }
 }
 
-// What's known of the chosen lists, in terms of needs, is the aim. `retired` has the same lists.
+// What retire.stet claims of its answer, in terms of needs, is the aim. `retired` has the same
+// lists as that `answer`, in any order.
 proof fn aim_by_needs<K: Key + Copy + Owned, T: Copy + Owned>(
   venn: Venn<K, T>,
   request: PlanRequest,
   needs: [List<Int>],
-  chosen: [Int],
+  answer: [Int],
   retired: [Int],
 ) {
   spec order = distinct(request.candidates)
 
-  require venn.has_needs(request, needs), choose.is_safe(needs, chosen)
-  require every list in chosen { retired.has(list) and order.has(list) }
-  require every list in retired { chosen.has(list) }
+  require venn.has_needs(request, needs), retire.is_safe(needs, answer)
+  require every list in answer { retired.has(list) and order.has(list) }
+  require every list in retired { answer.has(list) }
   require match request.aim {
     :in_my_order => every turn, list in order {
-      chosen.has(list) or choose.is_last_left(needs, list, order[..turn], chosen)
+      answer.has(list) or retire.is_last_left(needs, list, order[..turn], answer)
     }
-    :as_many_as_possible => choose.is_optimal(chosen, order, needs)
+    :as_many_as_possible => retire.is_optimal(answer, order, needs)
   }
 
   claim venn.meets_aim(request, retired)
 
-  prove choose.is_safe(needs, retired)
+  prove retire.is_safe(needs, retired)
   safe_by_needs(venn, request, needs, retired)
   if request.aim == :in_my_order {
     in_order_by_needs(venn, request, needs, retired)
   } else {
     prove every other: List<Size> {
-      if venn.is_safe(request, other) { choose.is_as_good(order, retired, other) }
+      if venn.is_safe(request, other) { retire.is_as_good(order, retired, other) }
     } by {
       safe_by_needs(venn, request, needs, other)
-      choose.same_plan(order, chosen, retired, other)
+      retire.same_plan(order, answer, retired, other)
     }
   }
 }
@@ -210,11 +211,12 @@ spec fn Venn.has_reach(self, reach: Reach) -> Bool {
 }
 
 // How many of the region's keys count towards `heir`.
-spec fn keys_to<K: Key + Owned>(region: Region<K>, gone: [Int], heir: Int) -> Int {
+spec fn size_if_left_on<K: Key + Owned>(region: Region<K>, gone: [Int], heir: Int) -> Int {
   if except(region.lists, gone).first() == heir { region.keys.size } else { 0 }
 }
 
-spec fn keys_lost<K: Key + Owned>(region: Region<K>, gone: [Int]) -> Int {
+// How many of the region's keys have no list that isn't gone.
+spec fn size_if_let_go<K: Key + Owned>(region: Region<K>, gone: [Int]) -> Int {
   if except(region.lists, gone).size == 0 { region.keys.size } else { 0 }
 }
 
@@ -225,10 +227,10 @@ proof fn share_by_regions<K: Key + Copy + Owned, T: Copy + Owned>(
   heir: Int,
 ) {
   require list < venn.list_count
-  claim venn.involving[list].sum(at => keys_to(venn.regions[at], gone, heir))
+  claim venn.involving[list].sum(at => size_if_left_on(venn.regions[at], gone, heir))
     == venn.count_left_on(list, gone, heir)
 
-  indexed_sum(venn.regions, list, region => keys_to(region, gone, heir))
+  indexed_sum(venn.regions, list, region => size_if_left_on(region, gone, heir))
   count_by_regions(venn, lists => lists.has(list) and except(lists, gone).first() == heir)
 }
 
@@ -238,10 +240,10 @@ proof fn lost_by_regions<K: Key + Copy + Owned, T: Copy + Owned>(
   gone: [Int],
 ) {
   require list < venn.list_count
-  claim venn.involving[list].sum(at => keys_lost(venn.regions[at], gone))
+  claim venn.involving[list].sum(at => size_if_let_go(venn.regions[at], gone))
     == venn.count_let_go(list, gone)
 
-  indexed_sum(venn.regions, list, region => keys_lost(region, gone))
+  indexed_sum(venn.regions, list, region => size_if_let_go(region, gone))
   count_by_regions(venn, lists => lists.has(list) and except(lists, gone).size == 0)
 }
 
@@ -305,7 +307,7 @@ proof fn one_more_is_better<K: Key + Copy + Owned, T: Copy + Owned>(
   order = distinct(request.candidates)
   if order.find_where(list => list == kept) is some(at) {
     count_differs_at(order, at, list => holds(other, list), list => retired.has(list))
-    prove choose.count_in(order, other) == choose.count_in(order, retired) + 1
+    prove retire.count_in(order, other) == retire.count_in(order, retired) + 1
     safe_is_no_better(venn, request, retired, other)
   }
 }
@@ -318,15 +320,15 @@ proof fn safe_is_no_better<K: Key + Copy + Owned, T: Copy + Owned>(
 ) {
   require venn.is_unbeaten(request, retired)
   claim if venn.is_safe(request, other) {
-    choose.is_as_good(distinct(request.candidates), retired, other)
+    retire.is_as_good(distinct(request.candidates), retired, other)
   }
 }
 
 proof fn count_in_bounds(order: [Int], lists: [Int]) {
   require order.all_distinct(list => list)
-  claim choose.count_in(order, lists) <= lists.size
+  claim retire.count_in(order, lists) <= lists.size
   claim if lists.all_distinct(list => list) and every list in lists { order.has(list) } {
-    choose.count_in(order, lists) == lists.size
+    retire.count_in(order, lists) == lists.size
   }
 
   found = order.filter(list => lists.has(list))

@@ -3,7 +3,7 @@
 part of venn
 
 // How many of the region's keys are in the list.
-spec fn keys_in<K: Key + Owned>(region: Region<K>, list: Size) -> Int {
+spec fn size_if_on<K: Key + Owned>(region: Region<K>, list: Size) -> Int {
   if region.lists.has(list) { region.keys.size } else { 0 }
 }
 
@@ -13,7 +13,7 @@ proof fn shared_by_regions<K: Key + Copy + Owned, T: Copy + Owned>(
   second: Size,
 ) {
   require first < venn.list_count
-  claim venn.involving[first].sum(at => keys_in(venn.regions[at], second))
+  claim venn.involving[first].sum(at => size_if_on(venn.regions[at], second))
     == venn.shared(first, second)
 
   // Each link is spelled out, since a long search may give out for a caller's own types.
@@ -27,17 +27,17 @@ proof fn shared_by_regions<K: Key + Copy + Owned, T: Copy + Owned>(
   )
   prove venn.shared(first, second) == in_both
   prove venn.involving[first] == regions_with(venn.regions, first)
-  indexed_sum(venn.regions, first, region => keys_in(region, second))
+  indexed_sum(venn.regions, first, region => size_if_on(region, second))
   sum_same(
     venn.regions,
-    region => if region.lists.has(first) { keys_in(region, second) } else { 0 },
+    region => if region.lists.has(first) { size_if_on(region, second) } else { 0 },
     region => if region.lists.has(first) and region.lists.has(second) {
       region.keys.size
     } else {
       0
     },
   )
-  prove venn.involving[first].sum(at => keys_in(venn.regions[at], second)) == in_both
+  prove venn.involving[first].sum(at => size_if_on(venn.regions[at], second)) == in_both
 }
 
 // An overlap that's partly added up is at most the number of keys, so it can't overflow.
@@ -48,7 +48,7 @@ proof fn partial_overlap_fits<K: Key + Copy + Owned, T: Copy + Owned>(
   done: Int,
 ) {
   require first < venn.list_count, 0 <= done <= venn.involving[first].size
-  claim venn.involving[first][..done].sum(at => keys_in(venn.regions[at], second))
+  claim venn.involving[first][..done].sum(at => size_if_on(venn.regions[at], second))
     <= venn.members.size
 
   shared_by_regions(venn, first, second)

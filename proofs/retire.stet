@@ -1,6 +1,6 @@
-// The lemmas and private definitions that the proofs in choose.stet use. None of this is compiled.
+// The lemmas and private definitions that the proofs in retire.stet use. None of this is compiled.
 
-part of choose
+part of retire
 
 // The lists that a mask stands for.
 spec fn unmasked(mask: Int, lists: [Int]) -> [Int] {
@@ -182,21 +182,21 @@ proof fn contested_by_needs(candidates: [Int], needs: [List<Int>], at_risk: [Lis
   }
 }
 
-// The best choice of contested candidates, with all the other free ones, is the best plan.
+// The best plan for the contested candidates, with all the other free ones, is the best of all.
 proof fn best_overall(
   candidates: [Int],
   needs: [List<Int>],
   at_risk: [List<Int>],
-  chosen: [Int],
+  best: [Int],
   ours: [Int],
 ) {
   require is_contest(candidates, needs, at_risk)
-  require is_optimal(chosen, contested_among(candidates, needs), at_risk)
+  require is_optimal(best, contested_among(candidates, needs), at_risk)
   require every list in ours { candidates.has(list) }
   require every list in candidates {
     ours.has(list)
       == if is_contested(candidates, needs, list) {
-        chosen.has(list)
+        best.has(list)
       } else {
         is_free(candidates, needs, list)
       }
@@ -215,7 +215,7 @@ proof fn best_overall(
     if is_safe(needs, other) { is_as_good(candidates, ours, other) }
   } by {
     prove is_safe(at_risk, other)
-    same_plan(contested, chosen, ours, other)
+    same_plan(contested, best, ours, other)
     prove every list in candidates {
       if other.has(list) { is_free(candidates, needs, list) }
     }
@@ -269,23 +269,23 @@ proof fn best_with_free(
   free: Set<Size>,
   at_risk: List<List<Size>>,
   lists_at_risk: Set<Size>,
-  chosen: List<Size>,
+  best: List<Size>,
   retired: Set<Size>,
 ) {
   require is_contest(candidates, needs, at_risk)
-  require is_optimal(chosen, contested_among(candidates, needs), at_risk)
+  require is_optimal(best, contested_among(candidates, needs), at_risk)
   require every list: Size { free.has(list) == is_free(candidates, needs, list) }
   require every list in candidates {
     lists_at_risk.has(list) == is_contested(candidates, needs, list)
   }
 
   require every list: Size {
-    retired.has(list) == (free.has(list) and (chosen.has(list) or not lists_at_risk.has(list)))
+    retired.has(list) == (free.has(list) and (best.has(list) or not lists_at_risk.has(list)))
   }
 
   claim is_optimal(retired.keys(), candidates, needs)
 
   prove every list in candidates { retired.keys().has(list) == retired.has(list) }
 
-  best_overall(candidates, needs, at_risk, chosen, retired.keys())
+  best_overall(candidates, needs, at_risk, best, retired.keys())
 }

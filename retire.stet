@@ -1,9 +1,9 @@
-// Chooses which candidates to retire, knowing nothing of keys or queries.
+// Decides which candidates to retire, knowing nothing of keys or queries.
 //
 // A need is a group of lists of which at least one has to stay, as the live lists of a needed key
 // are.
 
-part proofs/choose
+part proofs/retire
 
 // Each further contested candidate could double the time that the search takes.
 const max_contested = 20
@@ -78,7 +78,7 @@ fn last_turn(need: [Size], candidates: Set<Size>) -> Size {
   last
 }
 
-// Retires as many candidates as can go, preferring the earlier ones where there's a choice.
+// Retires as many candidates as can go, preferring the earlier ones where there's a tie.
 pub fn as_many_as_possible(candidates: Set<Size>, needs: [List<Size>]) -> Set<Size>
     fails TooManyContested {
   proved require every need in needs { need.size > 0 and need.all_distinct(list => list) }
@@ -89,7 +89,7 @@ pub fn as_many_as_possible(candidates: Set<Size>, needs: [List<Size>]) -> Set<Si
   claim if fails problem { problem.count == contested_count }
   claim if succeeds { is_optimal(result.keys(), candidates.keys(), needs) }
 
-  // A need that has a list that isn't free is met whatever is chosen.
+  // A need that has a list that isn't free is met whichever free ones go.
   free = free_candidates(candidates, needs)
   at_risk = needs.filter(need => need.all(list => free.has(list)))
   lists_at_risk = lists_in(at_risk)
@@ -97,9 +97,9 @@ pub fn as_many_as_possible(candidates: Set<Size>, needs: [List<Size>]) -> Set<Si
   proof contest_found(candidates.keys(), needs, free, at_risk, lists_at_risk, contested)
   if contested.size > max_contested { fail TooManyContested { count: contested.size } }
 
-  chosen = search(contested, at_risk)
-  retired = free.filter(list => chosen.has(list) or not lists_at_risk.has(list))
-  proof best_with_free(candidates.keys(), needs, free, at_risk, lists_at_risk, chosen, retired)
+  best = search(contested, at_risk)
+  retired = free.filter(list => best.has(list) or not lists_at_risk.has(list))
+  proof best_with_free(candidates.keys(), needs, free, at_risk, lists_at_risk, best, retired)
   retired
 }
 
@@ -144,9 +144,9 @@ fn search(lists: [Size], needs: [List<Size>]) -> List<Size> {
   masks.sort()
   masks.dedup()
   prove every mask in masks { plain.has(mask) }
-  chosen = most_to_retire(lists, masks)
-  proof best_by_masks(chosen, lists, needs, plain, masks)
-  chosen
+  best = most_to_retire(lists, masks)
+  proof best_by_masks(best, lists, needs, plain, masks)
+  best
 }
 
 // Returns a number with a bit for each of `lists`, lowest first, which is 1 if the need has it.
