@@ -1,13 +1,67 @@
 // Gets the keys or the items of some regions, in the diagram's order, for queries, plans and
 // `select`.
+//
+// There are two routes. Walking through all of the diagram's keys finds them in order, but takes as
+// long for a small answer as for a large one. Looking up the regions' own keys ignores the rest,
+// but costs far more for each key, and they then have to be sorted.
 
 part of venn
 
 // It's quicker to look up and sort fewer things than this than to walk through all of them.
 fn few_of(total: Size) -> Size { total / 64 }
 
-// Returns the first item for each key of the wanted regions.
-fn Venn.items_in(self, is_wanted: [Bool]) -> List<T> {
+fn Venn.have_few_keys(self, regions: [Size]) -> Bool {
+  var room = few_of(@members.size)
+  for at in regions {
+    count = @regions[at].keys.size
+    if count >= room { return false }
+    room -= count
+  }
+
+  true
+}
+
+// Returns the first item for each key of these regions.
+fn Venn.items_in(self, regions: [Size]) -> List<T> {
+  proved require every at in regions { at < @regions.size }
+
+  claim identical(result, @keys_in(regions).map(key => @members[key].item))
+
+  if @have_few_keys(regions) { @items_looked_up(regions) } else { @items_walked(regions) }
+}
+
+fn Venn.items_looked_up(self, regions: [Size]) -> List<T> {
+  proved require every at in regions { at < @regions.size }
+
+  claim identical(result, @keys_in(regions).map(key => @members[key].item))
+
+  positions = @key_positions(regions)
+  positions.map(at => @members.value_at(at).item)
+}
+
+fn Venn.items_walked(self, regions: [Size]) -> List<T> {
+  proved require every at in regions { at < @regions.size }
+
+  claim identical(result, @keys_in(regions).map(key => @members[key].item))
+
+  var is_wanted = List.filled(@regions.size, false)
+  for done, at in regions {
+    invariant is_wanted.size == @regions.size
+    invariant every other, was_wanted in is_wanted { was_wanted == regions[..done].has(other) }
+
+    is_wanted[at] = true
+  }
+
+  proof filter_same(
+    @all_keys(),
+    key => is_wanted[@members[key].region],
+    key => @is_in(regions, key),
+  )
+  @items_where(is_wanted)
+}
+
+// Returns the first item for each key of the regions that are marked as wanted.
+fn Venn.items_where(self, is_wanted: [Bool]) -> List<T> {
   proved require is_wanted.size == @regions.size
 
   claim identical(
@@ -30,16 +84,6 @@ fn Venn.items_in(self, is_wanted: [Bool]) -> List<T> {
   }
 
   items
-}
-
-// Returns the first item for each key of these regions, as `items_in` does by walking every key.
-fn Venn.items_looked_up(self, regions: [Size]) -> List<T> {
-  proved require every at in regions { at < @regions.size }
-
-  claim identical(result, @keys_in(regions).map(key => @members[key].item))
-
-  positions = @key_positions(regions)
-  positions.map(at => @members.value_at(at).item)
 }
 
 // Returns the positions in `members` of these regions' keys, in ascending order.
@@ -76,17 +120,6 @@ fn Venn.positions_of_keys(self, region: Size) -> List<Size> {
   proof keys_of_region(self, region)
   positions = keys.map(key => Size(@members.position(key) else panic("a region's key is unknown")))
   positions
-}
-
-fn Venn.have_few_keys(self, regions: [Size]) -> Bool {
-  var room = few_of(@members.size)
-  for at in regions {
-    count = @regions[at].keys.size
-    if count >= room { return false }
-    room -= count
-  }
-
-  true
 }
 
 // Sorts the positions, and drops any repeats.

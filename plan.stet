@@ -326,7 +326,7 @@ fn Venn.items_lost(self, before: Reach, after: Reach) -> List<T> {
     key => is_lost[@members[key].region],
     key => @is_lost(key, before.gone, after.gone),
   )
-  @items_in(is_lost)
+  @items_where(is_lost)
 }
 
 // The claims above are written in terms of these definitions, which are never compiled.

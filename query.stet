@@ -20,22 +20,7 @@ pub fn Venn.items_matching(self, query: Query) -> List<T> fails NoSuchList {
   query.check(@list_count)
   regions = @regions_matching(query)
   proof keys_by_regions(self, regions, lists => query.holds(lists))
-  if @have_few_keys(regions) { return @items_looked_up(regions) }
-
-  var is_wanted = List.filled(@regions.size, false)
-  for done, at in regions {
-    invariant is_wanted.size == @regions.size
-    invariant every other, was_wanted in is_wanted { was_wanted == regions[..done].has(other) }
-
-    is_wanted[at] = true
-  }
-
-  proof filter_same(
-    @all_keys(),
-    key => is_wanted[@members[key].region],
-    key => @is_in(regions, key),
-  )
-  @items_in(is_wanted)
+  @items_in(regions)
 }
 
 // Returns how many keys match the query, without visiting them.
