@@ -267,10 +267,16 @@ fn Venn.narrowest_scope(self, query: Query, assumed: [(Size, Bool)], effort: Int
 
   list = scope.lists.max_by(each => @involving[each].size) else return scope
 
+  // The keys that are off the list need a scope of their own.
   // allow(deep-input): The effort doubles with each call, so there are a few dozen at most.
-  on = @narrowest_scope(query, assumed + [(list, true)], 2 * effort)
-  off = @narrowest_scope(query, assumed + [(list, false)], 2 * effort)
-  scope.or_narrower(off.map(rest => Scope.of(list, @involving).or_narrower(on).union(rest)))
+  off = @narrowest_scope(query, assumed + [(list, false)], 2 * effort) else return scope
+
+  // Those that are on it are covered by the list itself, unless something narrower will do.
+  narrower = @narrowest_scope(query, assumed + [(list, true)], 2 * effort)
+  on = Scope.of(list, @involving).or_narrower(narrower)
+
+  // Every key is one or the other, so the two together are a scope, which may beat the first.
+  scope.or_narrower(on.union(off))
 }
 
 // The claims above are written in terms of these definitions, which are never compiled.
