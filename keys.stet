@@ -10,10 +10,12 @@ part of venn
 // It's quicker to look up and sort fewer things than this than to walk through all of them.
 fn few_of(total: Size) -> Size { total / 64 }
 
-fn Venn.have_few_keys(self, regions: [Size]) -> Bool {
+// Whether some regions or some lists have so few of the diagram's keys between them that it's
+// quicker to look those up. It counts down, so that there's no sum that could overflow.
+fn Venn.have_few_keys(self, positions: [Size], key_count_at: fn(Size) -> Int) -> Bool {
   var room = few_of(@members.size)
-  for at in regions {
-    count = @regions[at].keys.size
+  for at in positions {
+    count = key_count_at(at)
     if count >= room { return false }
     room -= count
   }
@@ -27,7 +29,8 @@ fn Venn.items_in(self, regions: [Size]) -> List<T> {
 
   claim identical(result, @keys_in(regions).map(key => @members[key].item))
 
-  if @have_few_keys(regions) { @items_looked_up(regions) } else { @items_walked(regions) }
+  are_small = @have_few_keys(regions, at => @regions[at].keys.size)
+  if are_small { @items_looked_up(regions) } else { @items_walked(regions) }
 }
 
 fn Venn.items_looked_up(self, regions: [Size]) -> List<T> {

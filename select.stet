@@ -29,7 +29,8 @@ pub fn Venn.select(self, chosen: [Size]) -> Venn<K, T> fails NoSuchList | ListCh
   }
 
   check_choice(chosen, @list_count)
-  sightings = if @are_small(chosen) { @sightings_looked_up(chosen) } else { @sightings_on(chosen) }
+  are_small = @have_few_keys(chosen, list => @distinct_count(list))
+  sightings = if are_small { @sightings_looked_up(chosen) } else { @sightings_on(chosen) }
   few = group(sightings, chosen.size, @source_of(chosen))
 
   // Without this, the proof needs a long search, which may give out for a caller's own types.
@@ -38,20 +39,6 @@ pub fn Venn.select(self, chosen: [Size]) -> Venn<K, T> fails NoSuchList | ListCh
   }
 
   few
-}
-
-// Whether these lists have few of the diagram's keys between them.
-fn Venn.are_small(self, lists: [Size]) -> Bool {
-  proved require all_exist(lists, @list_count)
-
-  var room = few_of(@members.size)
-  for list in lists {
-    count = @distinct_count(list)
-    if count >= room { return false }
-    room -= count
-  }
-
-  true
 }
 
 // Returns the chosen lists' keys, for the proofs. A proof-only list may be of any size, so a key in
