@@ -2,6 +2,8 @@
 
 part of venn
 
+import ./position_map { PositionMap }
+
 // A choice of lists named this one more than once.
 pub data ListChosenTwice { list: Size }
 
@@ -66,16 +68,14 @@ fn check_choice(chosen: [Size], list_count: Size) fails NoSuchList | ListChosenT
 
   for list in chosen { check_exists(list, list_count) }
 
-  if chosen.size < few_of(list_count) and Set.of(chosen).size == chosen.size { return }
-
-  // With very many short lists chosen, a Set would take longer than all of `split` did.
-  var is_seen = List.filled(list_count, false)
+  var is_seen = PositionMap.new(list_count, false, is_sparse: chosen.size < few_of(list_count))
   for at, list in chosen {
-    invariant is_seen.size == list_count and chosen[..at].all_distinct(each => each)
-    invariant every other, was_seen in is_seen { was_seen == chosen[..at].has(other) }
+    invariant is_seen.has_room_for(list_count) and chosen[..at].all_distinct(each => each)
+    invariant every other in 0..list_count { is_seen.get(other) == chosen[..at].has(other) }
 
-    if is_seen[list] { fail ListChosenTwice { list } }
-    is_seen[list] = true
+    edit was_seen = is_seen.entry(list)
+    if was_seen { fail ListChosenTwice { list } }
+    was_seen = true
   }
 }
 
