@@ -38,7 +38,7 @@ fn Venn.items_looked_up(self, regions: [Size]) -> List<T> {
 
   claim identical(result, @keys_in(regions).map(key => @members[key].item))
 
-  positions = @key_positions(regions)
+  positions = @positions_looked_up(regions)
   positions.map(at => @members.value_at(at).item)
 }
 
@@ -90,7 +90,7 @@ fn Venn.items_where(self, is_wanted: [Bool]) -> List<T> {
 }
 
 // Returns the positions in `members` of these regions' keys, in ascending order.
-fn Venn.key_positions(self, regions: [Size]) -> List<Size> {
+fn Venn.positions_looked_up(self, regions: [Size]) -> List<Size> {
   proved require every at in regions { at < @regions.size }
 
   claim every at in result { at < @members.size }

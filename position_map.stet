@@ -11,22 +11,27 @@ pub fn PositionMap.new(size: Size, take blank: V, is_sparse: Bool) -> PositionMa
   if is_sparse { :sparse(Map(), blank) } else { :dense(List.filled(size, blank)) }
 }
 
-pub fn PositionMap.get(self, at: Size) -> read V {
-  from self
-
-  match self {
-    :sparse(values, blank) => values.get(at) else blank
-    :dense(values) => values[at]
-  }
-}
-
-pub fn PositionMap.entry(edit self, at: Size) -> edit V {
+// Returns the position's value, to be edited. It's inlined because it's called in tight loops.
+pub inline fn PositionMap.entry(edit self, at: Size) -> edit V {
   match edit self {
     :sparse(values, blank) => values.get_or_insert(at, blank)
     :dense(values) => values[at]
   }
 }
 
+// Claims about a PositionMap are written in terms of these definitions, which are never compiled.
+
+// Whether every position below `size` can be used.
 pub spec fn PositionMap.has_room_for(self, size: Int) -> Bool {
   if self is :dense(values) { values.size == size } else { true }
+}
+
+// The value at a position.
+pub spec fn PositionMap.value(self, at: Int) -> V {
+  require if self is :dense(values) { 0 <= at < values.size }
+
+  match self {
+    :sparse(values, blank) => values.get(at) else blank
+    :dense(values) => values[at]
+  }
 }

@@ -5,5 +5,5 @@ test "either form holds what a plain list does" (edits: List<(u8, u8)>, is_spars
     plain[at].push(number)
   }
 
-  for at, expected in plain { expect values.get(at) == expected }
+  for at, expected in plain { expect values.entry(at) == expected }
 }

@@ -31,8 +31,7 @@ pub fn Venn.select(self, chosen: [Size]) -> Venn<K, T> fails NoSuchList | ListCh
   }
 
   check_choice(chosen, @list_count)
-  are_small = @have_few_keys(chosen, list => @distinct_count(list))
-  sightings = if are_small { @sightings_looked_up(chosen) } else { @sightings_on(chosen) }
+  sightings = @sightings_on(chosen)
   few = group(sightings, chosen.size, @source_of(chosen))
 
   // Without this, the proof needs a long search, which may give out for a caller's own types.
@@ -71,7 +70,7 @@ fn check_choice(chosen: [Size], list_count: Size) fails NoSuchList | ListChosenT
   var is_seen = PositionMap.new(list_count, false, is_sparse: chosen.size < few_of(list_count))
   for at, list in chosen {
     invariant is_seen.has_room_for(list_count) and chosen[..at].all_distinct(each => each)
-    invariant every other in 0..list_count { is_seen.get(other) == chosen[..at].has(other) }
+    invariant every other in 0..list_count { is_seen.value(other) == chosen[..at].has(other) }
 
     edit was_seen = is_seen.entry(list)
     if was_seen { fail ListChosenTwice { list } }
@@ -92,29 +91,52 @@ fn Venn.sightings_on(self, chosen: [Size]) -> Map<K, Sighting<T>> {
     @members.get(key) is some(member) and identical(sighting.item, member.item)
   }
 
+  // Small lists' keys are looked up, and large ones' are found by a walk, as keys.stet explains.
+  // One loop over the keys' positions would do for both, but makes a large choice a tenth slower.
   places = @places_by_region(chosen)
   var sightings = Map<K, Sighting<T>>()
-  spec var done = 0
-  for key, member in @members {
-    invariant sightings.keys() == @all_keys()[..done].filter(each => @is_on_any(chosen, each))
-    invariant every known, sighting in sightings { sighting.lists == lists_with(source, known) }
-    invariant every known, sighting in sightings {
-      @members.get(known) is some(seen) and identical(sighting.item, seen.item)
+  match places {
+    :sparse(by_region, _) => {
+      regions = by_region.keys()
+      positions = @positions_looked_up(regions)
+      proof chosen_keys(self, chosen, regions)
+      spec keys = @keys_in(regions)
+      for done, at in positions {
+        invariant sightings.keys() == keys[..done]
+        invariant @are_right(sightings, chosen)
+
+        key = @members.key_at(at)
+        member = @members.value_at(at)
+        prove key == keys[done]
+        prove @is_in(regions, key) and not sightings.has(key)
+        prove by_region.has(member.region)
+        proof places_of_key(@source, chosen, key)
+        sightings.put(key, Sighting { item: member.item, lists: by_region[member.region] })
+      }
     }
+    :dense(by_region) => {
+      spec var done = 0
+      for key, member in @members {
+        invariant sightings.keys() == @all_keys()[..done].filter(each => @is_on_any(chosen, each))
+        invariant @are_right(sightings, chosen)
 
-    prove key == @all_keys()[done]
-    proof places_of_key(@source, chosen, key)
-    lists = places[member.region]
+        prove key == @all_keys()[done]
+        proof places_of_key(@source, chosen, key)
+        lists = by_region[member.region]
 
-    // Without these, the proof needs a long search, which may give out for a caller's own types.
-    spec before = sightings.keys()
-    prove (lists.size > 0) == @is_on_any(chosen, key)
-    proof filter_one_more(@all_keys(), done, each => @is_on_any(chosen, each))
-    prove not sightings.has(key)
+        // Without these, the proof needs a long search, which may give out for a caller's own
+        // types.
+        spec before = sightings.keys()
+        prove lists == lists_with(source, key)
+        prove (lists.size > 0) == @is_on_any(chosen, key)
+        proof filter_one_more(@all_keys(), done, each => @is_on_any(chosen, each))
+        prove not sightings.has(key)
 
-    if not lists.is_empty() { sightings.put(key, Sighting { item: member.item, lists }) }
-    prove sightings.keys() == before + if @is_on_any(chosen, key) { [key] } else { [] }
-    spec done += 1
+        if not lists.is_empty() { sightings.put(key, Sighting { item: member.item, lists }) }
+        prove sightings.keys() == before + if @is_on_any(chosen, key) { [key] } else { [] }
+        spec done += 1
+      }
+    }
   }
 
   prove every key: K { sightings.has(key) == (lists_with(source, key).size > 0) } by {
@@ -126,106 +148,47 @@ fn Venn.sightings_on(self, chosen: [Size]) -> Map<K, Sighting<T>> {
   sightings
 }
 
-// Returns the places in `chosen` of each region's lists, in ascending order.
-fn Venn.places_by_region(self, chosen: [Size]) -> List<List<Size>> {
+// For each region, the places in a choice of those of its lists that are chosen, in ascending
+// order. They're the lists that its keys have in the new diagram.
+type Places = PositionMap<List<Size>>
+
+// Returns each region's places. If the chosen lists are small, they're sparse, so that the other
+// regions cost nothing.
+fn Venn.places_by_region(self, chosen: [Size]) -> Places {
   proved require all_exist(chosen, @list_count)
 
-  claim result.size == @regions.size
-  claim every at, region in @regions { result[at] == places_in(chosen, region.lists) }
+  claim @has_places(result, chosen)
 
-  var places = List.filled(@regions.size, List<Size>())
+  are_small = @have_few_keys(chosen, list => @distinct_count(list))
+  var places = PositionMap.new(@regions.size, List<Size>(), is_sparse: are_small)
   for place, list in chosen {
-    invariant places.size == @regions.size
-    invariant every at, region in @regions {
-      places[at] == places_in(chosen[..place], region.lists)
-    }
+    invariant @has_places(places, chosen[..place])
 
     for done, at in @involving[list] {
-      invariant places.size == @regions.size
+      invariant has_right_shape(places, @regions.size)
       invariant every other, region in @regions {
-        places[other]
+        places.value(other)
           == places_in(chosen[..place], region.lists)
             + if @involving[list][..done].has(other) { [place] } else { [] }
       }
 
-      places[at].push(place)
+      add_place(edit places, at, place, proof_only(@regions.size))
     }
   }
 
   places
 }
 
-// Returns what `sightings_on` does, and only visits the chosen lists' own regions and keys.
-fn Venn.sightings_looked_up(self, chosen: [Size]) -> Map<K, Sighting<T>> {
-  proved require all_exist(chosen, @list_count)
+// This is a function of its own so that the proof of its caller needn't look inside a PositionMap.
+fn add_place(edit places: Places, region: Size, place: Size, region_count: ProofOnly<Size>) {
+  proved require has_right_shape(places, region_count) and region < region_count
 
-  spec source = picked(@source, chosen)
-
-  claim result.keys() == @all_keys().filter(key => @is_on_any(chosen, key))
-  claim agrees(result, key => lists_with(source, key))
-  claim every key, sighting in result {
-    @members.get(key) is some(member) and identical(sighting.item, member.item)
+  claim has_right_shape(places, region_count)
+  claim every at in 0..region_count {
+    places.value(at) == (old places).value(at) + if at == region { [place] } else { [] }
   }
 
-  places = @places_by_chosen_region(chosen)
-  regions = places.keys()
-  positions = @key_positions(regions)
-  proof chosen_keys(self, chosen, regions)
-  spec keys = @keys_in(regions)
-
-  var sightings = Map<K, Sighting<T>>()
-  for done, at in positions {
-    invariant sightings.keys() == keys[..done]
-    invariant every known, sighting in sightings { sighting.lists == lists_with(source, known) }
-    invariant every known, sighting in sightings {
-      @members.get(known) is some(seen) and identical(sighting.item, seen.item)
-    }
-
-    key = @members.key_at(at)
-    member = @members.value_at(at)
-    prove key == keys[done]
-    prove @is_in(regions, key) and not sightings.has(key)
-    prove places.has(member.region)
-    proof places_of_key(@source, chosen, key)
-    sightings.put(key, Sighting { item: member.item, lists: places[member.region] })
-  }
-
-  prove every key: K { sightings.has(key) == (lists_with(source, key).size > 0) } by {
-    places_of_key(@source, chosen, key)
-    prove sightings.has(key) == sightings.keys().has(key)
-    prove sightings.has(key) == @is_on_any(chosen, key)
-  }
-
-  sightings
-}
-
-// Returns what `places_by_region` does, without the regions that have no place.
-fn Venn.places_by_chosen_region(self, chosen: [Size]) -> Map<Size, List<Size>> {
-  proved require all_exist(chosen, @list_count)
-
-  claim every at, places in result { at < @regions.size and places.size > 0 }
-  claim every at, region in @regions { places_at(result, at) == places_in(chosen, region.lists) }
-
-  var places = Map<Size, List<Size>>()
-  for place, list in chosen {
-    invariant every at, each in places { at < @regions.size and each.size > 0 }
-    invariant every at, region in @regions {
-      places_at(places, at) == places_in(chosen[..place], region.lists)
-    }
-
-    for done, at in @involving[list] {
-      invariant every other, each in places { other < @regions.size and each.size > 0 }
-      invariant every other, region in @regions {
-        places_at(places, other)
-          == places_in(chosen[..place], region.lists)
-            + if @involving[list][..done].has(other) { [place] } else { [] }
-      }
-
-      places.get_or_insert(at, []).push(place)
-    }
-  }
-
-  places
+  places.entry(region).push(place)
 }
 
 // The claims above are written in terms of these definitions, which are never compiled.

@@ -34,8 +34,19 @@ proof fn filter_one_more<K: Exact + Equal>(keys: [K], done: Int, test: fn(K) -> 
   claim not keys[..done].filter(test).has(keys[done])
 }
 
-spec fn places_at(places: Map<Size, List<Size>>, region: Int) -> [Int] {
-  if places.get(region) is some(found) { found } else { [] }
+// Whether this has room for each region, and if it's sparse, stores just those that have a place.
+spec fn has_right_shape(places: Places, region_count: Int) -> Bool {
+  match places {
+    :sparse(by_region, blank) => blank.size == 0
+      and every at, each in by_region { at < region_count and each.size > 0 }
+    :dense(by_region) => by_region.size == region_count
+  }
+}
+
+// Whether these are each region's places in `chosen`.
+spec fn Venn.has_places(self, places: Places, chosen: [Int]) -> Bool {
+  has_right_shape(places, @regions.size)
+    and every at, region in @regions { places.value(at) == places_in(chosen, region.lists) }
 }
 
 // The keys of the regions that have a place are those that are on a chosen list.
@@ -53,4 +64,14 @@ proof fn chosen_keys<K: Key + Copy + Owned, T: Copy + Owned>(
 
   keys_by_regions(venn, regions, lists => places_in(chosen, lists).size > 0)
   filter_keeps_distinct(venn.all_keys(), key => venn.is_in(regions, key))
+}
+
+// Whether each sighting has its key's item, and the new numbers of its key's lists.
+spec fn Venn.are_right(self, sightings: Map<K, Sighting<T>>, chosen: [Int]) -> Bool {
+  require all_exist(chosen, @list_count)
+
+  (every key, sighting in sightings { sighting.lists == lists_with(picked(@source, chosen), key) })
+    and every key, sighting in sightings {
+      @members.get(key) is some(member) and identical(sighting.item, member.item)
+    }
 }
