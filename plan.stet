@@ -103,7 +103,7 @@ fn Venn.reach_without(self, gone: List<Size>) -> Reach {
 fn Region.lists_without(self, gone: Set<Size>) -> List<Size> {
   claim result == except(@lists, gone.keys())
 
-  // Without this, the proof needs a long search, which may give out for a caller's own types.
+  // This step keeps the search short for callers (see proofs/README.md).
   proof except_by_test(@lists, gone.keys(), list => not gone.has(list))
   @lists.filter(list => not gone.has(list))
 }
@@ -172,7 +172,7 @@ fn Venn.lists_to_retire(self, request: PlanRequest, needs: [List<Size>]) -> List
 fn in_first_places(lists: [Size]) -> Set<Size> {
   claim result.keys() == distinct(lists)
 
-  // `Set.of` does the same, but the proof of its order may give out in a caller's program.
+  // `Set.of` does the same, but its order takes a long search in callers (see proofs/README.md).
   var firsts = Set<Size>()
   for at, list in lists {
     invariant firsts.keys() == distinct(lists[..at])
@@ -360,6 +360,8 @@ pub spec fn except(lists: [Int], gone: [Int]) -> [Int] {
   lists.filter(list => not gone.has(list))
 }
 
+// This is `has` for any Int. On a `List<Size>`, such as a request's candidates, `has` would convert
+// `list` to a Size. That panics if it's out of range, and a claim that panics counts as false.
 pub spec fn holds(lists: [Int], list: Int) -> Bool { lists.has(list) }
 
 // The live lists that have this key, once the `retired` ones have gone.

@@ -34,7 +34,7 @@ pub fn Venn.select(self, chosen: [Size]) -> Venn<K, T> fails NoSuchList | ListCh
   sightings = @sightings_on(chosen)
   few = group(sightings, chosen.size, @source_of(chosen))
 
-  // Without this, the proof needs a long search, which may give out for a caller's own types.
+  // This step keeps the search short for callers (see proofs/README.md).
   prove every key, member in few.members {
     @members.get(key) is some(was) and identical(member.item, was.item)
   }
@@ -124,8 +124,7 @@ fn Venn.sightings_on(self, chosen: [Size]) -> Map<K, Sighting<T>> {
         proof places_of_key(@source, chosen, key)
         lists = by_region[member.region]
 
-        // Without these, the proof needs a long search, which may give out for a caller's own
-        // types.
+        // These steps keep the search short for callers (see proofs/README.md).
         spec before = sightings.keys()
         prove lists == lists_with(source, key)
         prove (lists.size > 0) == @is_on_any(chosen, key)
@@ -179,7 +178,7 @@ fn Venn.places_by_region(self, chosen: [Size]) -> Places {
   places
 }
 
-// This is a function of its own so that the proof of its caller needn't look inside a PositionMap.
+// As a function of its own, this keeps the search short for callers (see proofs/README.md).
 fn add_place(edit places: Places, region: Size, place: Size, region_count: ProofOnly<Size>) {
   proved require has_right_shape(places, region_count) and region < region_count
 

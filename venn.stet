@@ -12,7 +12,7 @@ part plan, query, reports, select, split
 // These serve several of those jobs.
 part definitions, keys, lemmas
 
-// These have the private steps of the proofs.
+// These have the private lemmas. Read proofs/README.md before you edit any claim or proof.
 part proofs/keys, proofs/plan, proofs/query, proofs/reports, proofs/select, proofs/split
 part proofs/venn
 

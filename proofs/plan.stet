@@ -1,4 +1,6 @@
 // The lemmas and private definitions that the proofs in plan.stet use. None of this is compiled.
+//
+// Callers prove these again, so read proofs/README.md before you edit one.
 
 part of venn
 
@@ -50,7 +52,7 @@ proof fn contested_by_keys<K: Key + Copy + Owned, T: Copy + Owned>(
 
   claim retire.contested_among(order, needs).size == venn.contested_count(request)
 
-  // In one step, this needs a long search, which may give out in a caller's program.
+  // Taking one list at a time keeps the search short for callers (see proofs/README.md).
   prove every list in order {
     retire.is_contested(order, needs, list) == venn.is_contested(request, list)
   } by {

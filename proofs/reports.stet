@@ -1,4 +1,6 @@
 // The lemmas and private definitions that the proofs in reports.stet use. None of this is compiled.
+//
+// Callers prove these again, so read proofs/README.md before you edit one.
 
 part of venn
 
@@ -16,7 +18,7 @@ proof fn shared_by_regions<K: Key + Copy + Owned, T: Copy + Owned>(
   claim venn.involving[first].sum(at => size_if_on(venn.regions[at], second))
     == venn.shared(first, second)
 
-  // Each link is spelled out, since a long search may give out for a caller's own types.
+  // Spelling out each link keeps the search short for callers (see proofs/README.md).
   count_by_regions(venn, lists => lists.has(first) and lists.has(second))
   spec in_both = venn.regions.sum(
     region => if region.lists.has(first) and region.lists.has(second) {

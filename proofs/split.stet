@@ -1,4 +1,6 @@
 // The lemmas and private definitions that the proofs in split.stet use. None of this is compiled.
+//
+// Callers prove these again, so read proofs/README.md before you edit one.
 
 part of venn
 

@@ -1,5 +1,7 @@
 // The lemmas and private definitions about a diagram that several files' proofs use. None of this
 // is compiled.
+//
+// Callers prove these again, so read proofs/README.md before you edit one.
 
 part of venn
 

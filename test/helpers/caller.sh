@@ -1,8 +1,7 @@
 # Helps a script to release programs that add this package, as a user would.
 #
-# Such a program proves the package's claims again, for its own types and without proofs/found/. So
-# a proof can pass in this folder and still stop a user's release. Each release takes up to a
-# minute, so the scripts in test/ try one program of each kind, and slow/releases.sh tries the rest.
+# proofs/README.md says why such a release can fail when this folder's proofs pass. Each takes up to
+# a minute, so the scripts in test/ try one program of each kind, and slow/releases.sh tries the rest.
 set -eu
 
 package=$(pwd)
