@@ -2,7 +2,7 @@
 // asking it of two diagrams that only differ in that.
 import random
 import venn { Query, Venn }
-import ./helpers/queries { draw_query }
+import ../tests/queries { draw_query }
 import ./helpers/timing { best_batch_time }
 
 // The first lists are small, the next are large, and the many others give the large ones' keys

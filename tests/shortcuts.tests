@@ -2,7 +2,7 @@
 // never is in model.tests. So these check the answers by hand on diagrams that have a large rest.
 import random
 import venn { ListChosenTwice, NoSuchList, Plan, PlanRequest, Query, TooManyContested }
-import ../test/helpers/queries { draw_query }
+import ./queries { draw_query }
 import ./helpers { kept, letters, retired, up_to, with_rest }
 
 // The tag tells apart items that have the same id.

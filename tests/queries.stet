@@ -1,4 +1,4 @@
-// Makes random queries, for the scripts in test/ and the tests in tests/.
+// Makes random queries, for the tests here and the scripts in test/.
 import random
 import venn { Query }
 
