@@ -2,8 +2,6 @@
 
 part of venn
 
-import ./position_map { PositionMap }
-
 // A choice of lists named this one more than once.
 pub data ListChosenTwice { list: Size }
 
@@ -67,14 +65,12 @@ fn check_choice(chosen: [Size], list_count: Size) fails NoSuchList | ListChosenT
 
   for list in chosen { check_exists(list, list_count) }
 
-  var is_seen = PositionMap.new(list_count, false, is_sparse: chosen.size < few_of(list_count))
+  var named = Named.new(chosen.size, list_count)
   for at, list in chosen {
-    invariant is_seen.has_room_for(list_count) and chosen[..at].all_distinct(each => each)
-    invariant every other in 0..list_count { is_seen.value(other) == chosen[..at].has(other) }
+    invariant named.fits(list_count) and chosen[..at].all_distinct(each => each)
+    invariant every other in 0..list_count { named.has(other) == chosen[..at].has(other) }
 
-    edit was_seen = is_seen.entry(list)
-    if was_seen { fail ListChosenTwice { list } }
-    was_seen = true
+    if not named.add(list, proof_only(list_count)) { fail ListChosenTwice { list } }
   }
 }
 
@@ -96,7 +92,7 @@ fn Venn.sightings_on(self, chosen: [Size]) -> Map<K, Sighting<T>> {
   places = @places_by_region(chosen)
   var sightings = Map<K, Sighting<T>>()
   match places {
-    :sparse(by_region, _) => {
+    :sparse(by_region) => {
       regions = by_region.keys()
       positions = @positions_looked_up(regions)
       proof chosen_keys(self, chosen, regions)
@@ -147,10 +143,6 @@ fn Venn.sightings_on(self, chosen: [Size]) -> Map<K, Sighting<T>> {
   sightings
 }
 
-// For each region, the places in a choice of those of its lists that are chosen, in ascending
-// order. They're the lists that its keys have in the new diagram.
-type Places = PositionMap<List<Size>>
-
 // Returns each region's places. If the chosen lists are small, they're sparse, so that the other
 // regions cost nothing.
 fn Venn.places_by_region(self, chosen: [Size]) -> Places {
@@ -159,35 +151,23 @@ fn Venn.places_by_region(self, chosen: [Size]) -> Places {
   claim @has_places(result, chosen)
 
   are_small = @have_few_keys(chosen, list => @distinct_count(list))
-  var places = PositionMap.new(@regions.size, List<Size>(), is_sparse: are_small)
+  var places = Places.new(@regions.size, is_sparse: are_small)
   for place, list in chosen {
     invariant @has_places(places, chosen[..place])
 
     for done, at in @involving[list] {
-      invariant has_right_shape(places, @regions.size)
+      invariant places.fits(@regions.size)
       invariant every other, region in @regions {
-        places.value(other)
+        places.of(other)
           == places_in(chosen[..place], region.lists)
             + if @involving[list][..done].has(other) { [place] } else { [] }
       }
 
-      add_place(edit places, at, place, proof_only(@regions.size))
+      places.add(at, place, proof_only(@regions.size))
     }
   }
 
   places
-}
-
-// As a function of its own, this keeps the search short for callers (see proofs/README.md).
-fn add_place(edit places: Places, region: Size, place: Size, region_count: ProofOnly<Size>) {
-  proved require has_right_shape(places, region_count) and region < region_count
-
-  claim has_right_shape(places, region_count)
-  claim every at in 0..region_count {
-    places.value(at) == (old places).value(at) + if at == region { [place] } else { [] }
-  }
-
-  places.entry(region).push(place)
 }
 
 // The claims above are written in terms of these definitions, which are never compiled.

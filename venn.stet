@@ -9,8 +9,8 @@ pub module
 // This file has the diagram itself. Each of these has one job, with its public types and calls.
 part plan, query, reports, select, split
 
-// These serve several of those jobs.
-part definitions, keys, lemmas
+// These serve those jobs, as does the module retire.stet.
+part definitions, keys, lemmas, select_tables
 
 // These have the private lemmas. Read proofs/README.md before you edit any claim or proof.
 part proofs/keys, proofs/plan, proofs/query, proofs/reports, proofs/select, proofs/split

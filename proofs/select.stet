@@ -1,4 +1,5 @@
-// The lemmas and private definitions that the proofs in select.stet use. None of this is compiled.
+// The lemmas and private definitions that the proofs in select.stet and select_tables.stet use.
+// None of this is compiled.
 //
 // Callers prove these again, so read proofs/README.md before you edit one.
 
@@ -36,19 +37,37 @@ proof fn filter_one_more<K: Exact + Equal>(keys: [K], done: Int, test: fn(K) -> 
   claim not keys[..done].filter(test).has(keys[done])
 }
 
-// Whether this has room for each region, and if it's sparse, stores just those that have a place.
-spec fn has_right_shape(places: Places, region_count: Int) -> Bool {
-  match places {
-    :sparse(by_region, blank) => blank.size == 0
-      and every at, each in by_region { at < region_count and each.size > 0 }
+// Whether there's room for each list.
+spec fn Named.fits(self, list_count: Int) -> Bool {
+  if self is :dense(is_named) { is_named.size == list_count } else { true }
+}
+
+spec fn Named.has(self, list: Size) -> Bool {
+  match self {
+    :sparse(lists) => lists.has(list)
+    :dense(is_named) => list < is_named.size and is_named[list]
+  }
+}
+
+// Whether there's room for each region, or else only those that have a place are stored.
+spec fn Places.fits(self, region_count: Int) -> Bool {
+  match self {
+    :sparse(by_region) => every at, places in by_region { at < region_count and places.size > 0 }
     :dense(by_region) => by_region.size == region_count
+  }
+}
+
+spec fn Places.of(self, region: Size) -> [Int] {
+  match self {
+    :sparse(by_region) => if by_region.get(region) is some(places) { places } else { [] }
+    :dense(by_region) => if region < by_region.size { by_region[region] } else { [] }
   }
 }
 
 // Whether these are each region's places in `chosen`.
 spec fn Venn.has_places(self, places: Places, chosen: [Int]) -> Bool {
-  has_right_shape(places, @regions.size)
-    and every at, region in @regions { places.value(at) == places_in(chosen, region.lists) }
+  places.fits(@regions.size)
+    and every at, region in @regions { places.of(at) == places_in(chosen, region.lists) }
 }
 
 // The keys of the regions that have a place are those that are on a chosen list.
