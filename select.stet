@@ -98,16 +98,14 @@ fn Venn.sightings_on(self, chosen: [Size]) -> Map<K, Sighting<T>> {
       proof chosen_keys(self, chosen, regions)
       spec keys = @keys_in(regions)
       for done, at in positions {
-        invariant sightings.keys() == keys[..done]
-        invariant @are_right(sightings, chosen)
+        invariant sightings.keys() == keys[..done] and @are_right(sightings, chosen)
 
         key = @members.key_at(at)
         member = @members.value_at(at)
         prove key == keys[done]
         prove @is_in(regions, key) and not sightings.has(key)
         prove by_region.has(member.region)
-        proof places_of_key(@source, chosen, key)
-        sightings.put(key, Sighting { item: member.item, lists: by_region[member.region] })
+        @add_sighting(edit sightings, key, member, by_region[member.region], proof_only(chosen))
       }
     }
     :dense(by_region) => {
@@ -116,31 +114,46 @@ fn Venn.sightings_on(self, chosen: [Size]) -> Map<K, Sighting<T>> {
         invariant sightings.keys() == @all_keys()[..done].filter(each => @is_on_any(chosen, each))
         invariant @are_right(sightings, chosen)
 
-        prove key == @all_keys()[done]
-        proof places_of_key(@source, chosen, key)
-        lists = by_region[member.region]
-
         // These steps keep the search short for callers (see proofs/README.md).
-        spec before = sightings.keys()
-        prove lists == lists_with(source, key)
-        prove (lists.size > 0) == @is_on_any(chosen, key)
+        prove key == @all_keys()[done]
         proof filter_one_more(@all_keys(), done, each => @is_on_any(chosen, each))
         prove not sightings.has(key)
 
-        if not lists.is_empty() { sightings.put(key, Sighting { item: member.item, lists }) }
-        prove sightings.keys() == before + if @is_on_any(chosen, key) { [key] } else { [] }
+        @add_sighting(edit sightings, key, member, by_region[member.region], proof_only(chosen))
         spec done += 1
       }
     }
   }
 
-  prove every key: K { sightings.has(key) == (lists_with(source, key).size > 0) } by {
-    places_of_key(@source, chosen, key)
-    prove sightings.has(key) == sightings.keys().has(key)
-    prove sightings.has(key) == @is_on_any(chosen, key)
-  }
-
+  proof agrees_with_choice(self, sightings, chosen)
   sightings
+}
+
+// Adds a sighting of one of this diagram's keys, unless its region has no place in the choice.
+inline fn Venn.add_sighting(
+  self,
+  edit sightings: Map<K, Sighting<T>>,
+  key: K,
+  member: Member<T>,
+  places: List<Size>,
+  chosen: ProofOnly<List<Size>>,
+) {
+  proved require all_exist(chosen, @list_count) and @are_right(sightings, chosen)
+  proved require not sightings.has(key) and @members.has(key) and identical(@members[key], member)
+  proved require places == places_in(chosen, @regions[member.region].lists)
+
+  claim @are_right(sightings, chosen)
+  claim sightings.keys()
+    == (old sightings).keys() + if @is_on_any(chosen, key) { [key] } else { [] }
+
+  // These steps keep the search short for callers (see proofs/README.md).
+  proof places_of_key(@source, chosen, key)
+  prove places == lists_with(picked(@source, chosen), key)
+  prove (places.size > 0) == @is_on_any(chosen, key)
+
+  if not places.is_empty() {
+    sightings.put(key, Sighting { item: member.item, lists: places })
+  }
 }
 
 // Returns each region's places. If the chosen lists are small, they're sparse, so that the other

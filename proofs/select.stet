@@ -96,3 +96,23 @@ spec fn Venn.are_right(self, sightings: Map<K, Sighting<T>>, chosen: [Int]) -> B
       @members.get(key) is some(member) and identical(sighting.item, member.item)
     }
 }
+
+// A key that has no sighting is on no list of the new diagram.
+proof fn agrees_with_choice<K: Key + Copy + Owned, T: Copy + Owned>(
+  venn: Venn<K, T>,
+  sightings: Map<K, Sighting<T>>,
+  chosen: [Int],
+) {
+  require all_exist(chosen, venn.list_count), venn.are_right(sightings, chosen)
+  require sightings.keys() == venn.all_keys().filter(key => venn.is_on_any(chosen, key))
+
+  spec source = picked(venn.source, chosen)
+
+  claim agrees(sightings, key => lists_with(source, key))
+
+  prove every key: K { sightings.has(key) == (lists_with(source, key).size > 0) } by {
+    places_of_key(venn.source, chosen, key)
+    prove sightings.has(key) == sightings.keys().has(key)
+    prove sightings.has(key) == venn.is_on_any(chosen, key)
+  }
+}
