@@ -129,7 +129,8 @@ fn Venn.sightings_on(self, chosen: [Size]) -> Map<K, Sighting<T>> {
   sightings
 }
 
-// Adds a sighting of one of this diagram's keys, unless its region has no place in the choice.
+// Adds a sighting of one of this diagram's keys, unless its region has no place in the choice. It's
+// inlined because the walk calls it for every key.
 inline fn Venn.add_sighting(
   self,
   edit sightings: Map<K, Sighting<T>>,
