@@ -11,20 +11,32 @@ trap 'rm -rf "$callers"' EXIT
 # Usage: PROGRAM | expect_release OUTPUT
 # Releases the program as a new project's only file, runs it, and checks what it prints.
 expect_release() (
+  enter_new_project
+  release
+  expect_output "$1"
+)
+
+# Makes a project that adds the package, with the standard input as its only file, and goes there.
+enter_new_project() {
   project=$(mktemp -d "$callers/XXXXXX")/caller
   stet new "$project" tool empty >/dev/null </dev/null
   cd "$project"
   tee src/main.stet
   stet add "$package" team/venn
+}
 
-  # A user doesn't have this machine's cache of proofs. `nice` spares the scripts that time calls.
+# A user doesn't have this machine's cache of proofs. `nice` spares the scripts that time calls.
+release() {
   nice stet release --fresh
+}
+
+expect_output() {
   printed=$(out/main)
   if [ "$printed" != "$1" ]; then
     printf 'the program printed\n%s\nin place of\n%s\n' "$printed" "$1"
     exit 1
   fi
-)
+}
 
 # Usage: example NUMBER, which prints that example from the README.
 example() {
@@ -59,7 +71,13 @@ END
 
 # Usage: every_call KEY [CLAIM], where KEY is an expression that makes a key from `number`.
 every_call() {
-  expect_release "2 keys, and 1 retired" <<END
+  every_call_program "$@" | expect_release "$every_call_output"
+}
+
+every_call_output="2 keys, and 1 retired"
+
+every_call_program() {
+  cat <<END
 import team/venn { PlanRequest, Query }
 
 data Entry { number: Int }
