@@ -3,11 +3,8 @@
 # to a claim or a proof.
 . test/helpers/caller.sh
 
-# The README's second example goes before the brace that ends the first one's main.
-{ example 1 | sed '$d'; echo; example 2; echo "}"; } | expect_release "$first_output
-[1]: bob@x.org
-[0]: cy@x.org dee@x.org
-3"
+# This has the README's query and its plan, but no `select`. The gate releases all of its examples.
+readme_examples 2 3
 
 claimed_plan '"{number}"'
 claimed_plan '("{number}", number)'

@@ -1,5 +1,6 @@
 #!/bin/sh
-# Checks that the README's first example can be released, and prints what it says.
+# Checks that all the README's examples, which include a plan, can be released as one program, and
+# print what it shows.
 . test/helpers/caller.sh
 
-example 1 | expect_release "$first_output"
+readme_examples $(seq 2 "$(grep -c '^```stet$' README.md)")

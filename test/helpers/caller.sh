@@ -38,18 +38,23 @@ expect_output() {
   fi
 }
 
-# Usage: example NUMBER, which prints that example from the README.
-example() {
-  awk -v wanted="$1" '/^```/ { on = ($0 == "```stet" && ++count == wanted); next } on' README.md
+# Usage: readme_block LANGUAGE NUMBER, which prints that one of the README's blocks in the language.
+readme_block() {
+  awk -v fence="\`\`\`$1" -v wanted="$2" \
+    '/^```/ { on = ($0 == fence && ++count == wanted); next } on' README.md
 }
 
-first_output="[0, 1]
-1
-[1]
-ann@x.org
-bob@x.org
-[1]
-ann@x.org bob@x.org cy@x.org"
+# Usage: readme_examples [NUMBER...]
+# Releases the README's first example, with each of these later ones added at the end of its main. It
+# has to print what the README shows below them.
+readme_examples() {
+  shown=$(for number in 1 "$@"; do readme_block text "$number"; done)
+  {
+    readme_block stet 1 | sed '$d'
+    for number in "$@"; do echo; readme_block stet "$number"; done
+    echo "}"
+  } | expect_release "$shown"
+}
 
 # Usage: claimed_plan KEY, which is an expression that makes a key from `number`.
 claimed_plan() {
