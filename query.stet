@@ -19,6 +19,8 @@ pub fn Venn.items_matching(self, query: Query) -> List<T> fails NoSuchList {
 
   query.check(@list_count)
   regions = @regions_matching(query)
+
+  // A key matches exactly when its region does.
   proof keys_by_regions(self, regions, lists => query.holds(lists))
   @items_in(regions)
 }
